@@ -1,0 +1,101 @@
+// One mail to one address, and whether it told its user of their deadline.
+import ./instant { Instant }
+
+// What a delivery report says became of a mail. `relayed` means that another server accepted it,
+// which may yet report a delay or a failure.
+pub type Outcome = failed | delayed | relayed | delivered
+
+pub data Report {
+  outcome: Outcome,
+  detail: Text,     // the status code, and the server's own words
+  dated: Instant?,  // the time that the report gives, by a clock that may be wrong
+}
+
+// A report on a notice, with the time from which we count it.
+pub data Event { report: Report, at: Instant }
+
+// A `withdrawn` notice is a warning that has been taken off the list. It no longer counts, but its
+// reports are kept in case it's listed again.
+pub type Kind = warning | withdrawn | fallback
+
+pub data Notice {
+  kind: Kind,
+  message_id: Text,
+  envelope_id: Text? = none,
+  recipient: Text,
+  sent_at: Instant,
+  accepted_at: Instant? = none,  // when the sender's own mail server took it
+  events: List<Event> = [],
+}
+
+pub fn Notice.has(self, outcome: Outcome) -> Bool {
+  claim result == any event in @events { event.report.outcome == outcome }
+
+  @events.any(event => event.report.outcome == outcome)
+}
+
+// Whether the user had this notice, delivered or accepted, by the given second.
+pub spec fn Notice.tells_by(self, second: Int) -> Bool {
+  if @kind is :withdrawn or any event in @events { event.report.outcome is :failed } {
+    return false
+  }
+
+  was_accepted = @accepted_at is some(at)
+    and at <= second
+    and every event in @events { event.report.outcome is not :delayed }
+  was_accepted or any event in @events { event.at <= second and is_confirmation(event, @events) }
+}
+
+spec fn is_confirmation(event: Event, events: [Event]) -> Bool {
+  match event.report.outcome {
+    :delivered => true
+    :relayed => every other in events {
+      if other.report.outcome is :delayed { other.at < event.at }
+    }
+    :delayed | :failed => false
+  }
+}
+
+// Returns when this notice told its user, or none if it hasn't.
+pub fn Notice.told_at(self) -> Instant? {
+  claim every second: Int { @tells_by(second) == (result is some(at) and at <= second) }
+
+  // A delay never counts as delivery, even of a mail that had been accepted.
+  claim if @events.size > 0 and every event in @events { event.report.outcome is :delayed } {
+    result is none
+  }
+
+  // A failure overrides every other report, whichever came first.
+  claim if any event in @events { event.report.outcome is :failed } { result is none }
+
+  if @kind is :withdrawn or @has(:failed) { return none }
+  confirmed_at = @events.filter(event => @is_confirmed_by(event)).map(event => event.at).min()
+  if @has(:delayed) { confirmed_at } else { earlier(@accepted_at, confirmed_at) }
+}
+
+fn Notice.is_confirmed_by(self, event: Event) -> Bool {
+  claim result == is_confirmation(event, @events)
+
+  match event.report.outcome {
+    :delivered => true
+    :relayed => not @events.any(other => other.report.outcome is :delayed and other.at >= event.at)
+    :delayed | :failed => false
+  }
+}
+
+pub fn earlier(first: Instant?, second: Instant?) -> Instant? {
+  if first is some(a) and second is some(b) { min(a, b) } else { first else second }
+}
+
+// Adds a report, unless an earlier run has already read it.
+pub fn Notice.add_report(edit self, report: Report, now: Instant) {
+  claim any event in @events { event.report == report }
+  claim every event in old @events { @events.has(event) }
+  claim self == Notice { ..old self, events: @events }
+
+  if @events.any(event => event.report == report) { return }
+
+  // Another server's clock may be wrong, but the event came after the sending and before now.
+  at = max(@sent_at, min(report.dated else now, now))
+  @events.push(Event { report, at })
+}
