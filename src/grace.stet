@@ -1,0 +1,71 @@
+// One user's grace period, and its clock.
+//
+// The clock stands still from the first warning until a notice tells the user. Each run works that
+// out afresh from the notices, so it doesn't matter how late a report arrives or the command runs.
+import ./instant { Deadline, Instant, Seconds }
+import ./notice { Notice }
+
+pub type Grace {
+  pub readonly user: Text,
+  pub readonly deadline: Instant,  // as the warnings gave it
+  pub readonly paused_from: Instant,
+  pub readonly paused_seconds: Seconds = 0,
+  pub notices: List<Notice> = [],
+}
+  // Time that has been given is never taken back.
+  claim every method {
+    @deadline == old @deadline and @paused_seconds >= old @paused_seconds
+  }
+
+// Until it has a warning, a pause would begin at the deadline. So if the first warning is sent
+// after that, the new deadline still isn't one that passed before the user was told.
+pub fn Grace.new(user: Str, deadline: Instant) -> Grace {
+  Grace { user, deadline, paused_from: deadline }
+}
+
+pub fn Grace.new_deadline(self) -> Deadline {
+  claim result == @deadline + @paused_seconds
+
+  @deadline + @paused_seconds
+}
+
+spec fn Grace.is_told_by(self, second: Int) -> Bool {
+  any each_notice in @notices { each_notice.tells_by(second) }
+}
+
+// Returns when the user was first told, or none if they haven't been.
+pub fn Grace.told_at(self) -> Instant? {
+  claim every second: Int { @is_told_by(second) == (result is some(at) and at <= second) }
+
+  @notices.filter_map(sent => sent.told_at()).min()
+}
+
+pub fn Grace.is_paused(self) -> Bool { @told_at() is none }
+
+// Brings the clock up to date with the notices.
+pub fn Grace.update_clock(edit self, now: Instant) {
+  claim @notices == old @notices and @deadline == old @deadline and @user == old @user
+
+  // The pause lasts exactly until the user was told, unless an earlier run gave them more.
+  claim @paused_seconds == max(old @paused_seconds, (@told_at() else now) - @paused_from)
+
+  // It begins with the first warning, or else where it began before.
+  claim every sent in @notices {
+    if sent.kind is :warning { @paused_from <= sent.sent_at }
+  }
+
+  claim @paused_from <= old @paused_from
+  claim @paused_from == old @paused_from or any sent in @notices { @paused_from == sent.sent_at }
+
+  // In every second since then that the clock has run, the user had a notice.
+  claim every second in (@paused_from + @paused_seconds)..now { @is_told_by(second) }
+
+  // Nobody's deadline passes before they've been told of it.
+  claim if old @paused_from <= @deadline and @new_deadline() < now { @is_told_by(@new_deadline()) }
+
+  for sent in @notices {
+    if sent.kind is :warning { @paused_from = min(@paused_from, sent.sent_at) }
+  }
+
+  @paused_seconds = max(@paused_seconds, (@told_at() else now) - @paused_from)
+}
