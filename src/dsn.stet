@@ -1,0 +1,176 @@
+// Reads delivery status notifications (RFC 3464, and RFC 6533 for international mail).
+import zone
+import extra/mime
+import ./instant { Instant }
+import ./notice { Outcome, Report }
+
+// What a notification says about one recipient, and how it names the mail.
+pub data Status {
+  message_id: Text?,
+  envelope_id: Text?,
+  recipients: List<Text>,  // as the sender wrote it, and then after any forwarding
+  report: Report,
+}
+
+pub table Problem | message: Str {
+  no_status_part  | "it has no delivery status that a program can read"
+  bad_recipient   | "a recipient's status fields are missing or can't be understood"
+}
+
+// Mail that isn't a report at all has no statuses and no problem.
+pub data Reading { statuses: List<Status> = [], problem: Problem? = none }
+
+const status_types: List<Text> = ["message/delivery-status", "message/global-delivery-status"]
+
+const returned_types: List<Text> = [
+  "message/rfc822", "text/rfc822-headers", "message/rfc822-headers", "message/global",
+  "message/global-headers",
+]
+
+pub fn read_message(bytes: [u8]) -> Reading {
+  // The returned mail is often cut short, so we read whatever parts there are.
+  (message, _) = mime.parse(bytes, mime.Limits {})
+  read_report(message, message.headers) else Reading {
+    problem: if looks_like_report(message.headers) { :no_status_part } else { none },
+  }
+}
+
+// This never looks inside an attached message, since a report in there is about some other mail.
+fn read_report(part: mime.Part, top: mime.Headers) -> Reading? {
+  if not part.is_multipart { return none }
+  if part.parts.first_where(child => status_types.has(child.headers.content_type()))
+      is some(status) {
+    return read_statuses(
+      status.decoded_body_lossy(),
+      original_message_id(part, top),
+      date(top, "date"),
+    )
+  }
+
+  for child in part.parts {
+    if read_report(child, top) is some(reading) { return reading }
+  }
+
+  none
+}
+
+// Some servers bounce in prose. We can't act on that, but the administrator should hear of it.
+fn looks_like_report(headers: mime.Headers) -> Bool {
+  report_type = (headers.param_lossy("content-type", "report-type") else "").lower_ascii()
+  sender = (headers.get("from") else []).lower_ascii()
+  report_type.ends_with("delivery-status")
+    or headers.get("x-failed-recipients") is not none
+    or sender.contains("mailer-daemon")
+    or sender.contains("postmaster@")
+}
+
+// Takes the id from the returned mail, or failing that, from what the report is a reply to.
+fn original_message_id(report: mime.Part, top: mime.Headers) -> Text? {
+  returned = report.parts.first_where(child => returned_types.has(child.headers.content_type()))
+  if returned is some(part)
+      and message_id(mime.Headers.parse(part.decoded_body_lossy()), "message-id") is some(id) {
+    return id
+  }
+
+  message_id(top, "in-reply-to")
+}
+
+fn message_id(headers: mime.Headers, name: Str) -> Text? {
+  value = try field(headers, name)
+  mime.parse_message_ids(value).first() else value
+}
+
+fn read_statuses(body: [u8], id: Text?, sent: Instant?) -> Reading {
+  groups = field_groups(body.utf8_lossy())
+  envelope_id = groups.filter_map(group => field(group, "original-envelope-id")).first()
+
+  var reading = Reading {}
+  for group in groups {
+    recipients = ["original-recipient", "final-recipient"].filter_map(name => address(group, name))
+    if recipients.is_empty() and group.get("action") is none { continue }
+    if not recipients.is_empty() and read_recipient(group, sent) is some(report) {
+      reading.statuses.push(Status { message_id: id, envelope_id, recipients, report })
+    } else {
+      reading.problem = :bad_recipient
+    }
+  }
+
+  if reading.statuses.is_empty() { reading.problem = :bad_recipient }
+  reading
+}
+
+// A blank line separates the fields about the whole mail from those about each recipient.
+fn field_groups(body: Str) -> List<mime.Headers> {
+  body.lines()
+    .split_where(line => line.is_blank())
+    .map(lines => { mime.Headers.parse(lines.join("\n") + "\n\n") })
+}
+
+fn read_recipient(group: mime.Headers, sent: Instant?) -> Report? {
+  // Where recipients run together, we can't tell whose status is whose.
+  if ["action", "final-recipient"].any(name => group.get_all(name).size > 1) { return none }
+
+  action = Action.from_name(first_word(group, "action").lower_ascii()) else :unknown
+  code = first_word(group, "status")
+  diagnostic = without_type(field(group, "diagnostic-code") else "")
+  Report {
+    outcome: try outcome(action, status_class(code)),
+    detail: "{code} {diagnostic.words().list().join(" ")}".trim(),
+    dated: date(group, "last-attempt-date") else sent,
+  }
+}
+
+type Action = failed | delayed | delivered | relayed | expanded | unknown
+type StatusClass = success | temporary | permanent | unknown
+
+fn status_class(code: Str) -> StatusClass {
+  match code.first_bytes(2) {
+    "2." => :success
+    "4." => :temporary
+    "5." => :permanent
+    else => :unknown
+  }
+}
+
+// Where the two fields disagree, we believe the worse news. A server that gives up after days of
+// trying says `failed` with a temporary code.
+table outcome(action: Action, class: StatusClass) -> Outcome? {
+  :failed               | _          => :failed
+  _                     | :permanent => :failed
+  :delayed              | _          => :delayed
+  _                     | :temporary => :delayed
+  :delivered            | :success   => :delivered
+  :relayed or :expanded | :success   => :relayed
+  _                     | _          => none
+}
+
+// A report only confirms a notice if both of its fields say so.
+claim every action: Action, class: StatusClass {
+  if outcome(action, class) is some(:delivered | :relayed) {
+    class is :success and action is :delivered | :relayed | :expanded
+  }
+}
+
+// Returns none if the field is missing or empty.
+fn field(headers: mime.Headers, name: Str) -> Text? {
+  value = try headers.get(name)
+  if value.is_empty() { none } else { value.utf8_lossy() }
+}
+
+// Leaves out any comment, as in "5.1.1 (no such user)".
+fn first_word(headers: mime.Headers, name: Str) -> Text {
+  (field(headers, name) else "").cut('(').0.words().first() else ""
+}
+
+// Drops the type from a value such as "rfc822; ann@example.edu".
+fn without_type(value: Str) -> Str { (value.cut(';').1 else value).trim() }
+
+fn address(headers: mime.Headers, name: Str) -> Text? {
+  value = try field(headers, name)
+  (try mime.parse_mailboxes_lossy(without_type(value)).first()).address
+}
+
+fn date(headers: mime.Headers, name: Str) -> Instant? {
+  parsed = try zone.parse_email_date(try field(headers, name))
+  instant.of(try parsed.moment())
+}

@@ -1,0 +1,97 @@
+import codec
+
+const bounce: [u8] = embed "../test/samples/postfix-bounce.eml"
+
+const returned = "Content-Type: text/rfc822-headers\n\nMessage-ID: <w@x>\n"
+const failure = "Final-Recipient: rfc822; ann@x\nAction: failed\nStatus: 5.1.1\n"
+
+fn report(fields: Str, last_part: Str = returned, headers: Str = "") -> Text {
+  "{headers}Content-Type: multipart/report; report-type=delivery-status; boundary=b\n\n"
+    + "--b\nContent-Type: message/delivery-status\n\nReporting-MTA: dns; x\n\n{fields}\n"
+    + "--b\n{last_part}\n--b--\n"
+}
+
+fn only_status(message: Str) -> Status {
+  reading = read_message(message)
+  expect reading.statuses.size == 1 and reading.problem is none
+  reading.statuses[0]
+}
+
+fn outcome_of(action: Str, code: Str) -> Outcome? {
+  reading = read_message(report("Final-Recipient: rfc822; a@x\nAction: {action}\nStatus: {code}\n"))
+  expect reading.statuses.is_empty() == (reading.problem == :bad_recipient)
+  (try reading.statuses.first()).report.outcome
+}
+
+test "a bounce from Postfix, with either line ending" {
+  expect only_status(bounce.utf8_lossy().replace("\n", each("\n", "\r\n"))) == Status {
+    message_id: "w1@example.edu",
+    envelope_id: "run7-ann",
+    recipients: ["ann@example.edu", "ann@physics.example.edu"],
+    report: Report {
+      outcome: :failed,
+      detail: "5.1.1 550 Recipient address rejected: User unknown",
+      dated: instant.parse("2027-01-04T09:00:05Z"),
+    },
+  }
+}
+
+test "the action and the status code decide the outcome together" {
+  expect outcome_of("Delivered (to mailbox)", "2.0.0(ok)") == :delivered
+  expect outcome_of(each("relayed", "expanded"), "2.0.0") == :relayed
+  expect outcome_of("delayed", each("4.4.1", "2.0.0", "")) == :delayed
+  expect outcome_of("failed", each("5.1.1", "4.4.7", "")) == :failed
+  expect outcome_of("delivered", "4.2.2") == :delayed
+  expect outcome_of("delivered", "5.2.2") == :failed
+  expect outcome_of("delivered", "") is none
+  expect outcome_of("deliverable", "2.1.5") is none
+}
+
+test "each recipient has a status, and a bad one doesn't hide the others" {
+  bob = "Final-Recipient: RFC822; <Bob@x>\nAction: delayed\nStatus: 4.4.1\n"
+  reading = read_message(report("{failure}\n \nAction: failed\n\n{bob}"))
+  expect reading.statuses.map(status => (status.recipients[0], status.report.outcome))
+    == [("ann@x", Outcome.failed), ("Bob@x", Outcome.delayed)]
+  expect reading.problem == :bad_recipient
+}
+
+test "a report with no recipients, or with two that run together, is a problem" {
+  expect read_message(report(each("", failure + failure))) == Reading { problem: :bad_recipient }
+}
+
+test "the last attempt dates a report, or else its Date field" {
+  sent = "Date: 1 Jan 1970 00:02:00 +0000\n"
+  attempt = "Last-Attempt-Date: 1 Jan 1970 01:01:00 +0100\n"
+  expect only_status(report(failure + attempt, headers: sent)).report.dated == 60
+  expect only_status(report(failure, headers: sent)).report.dated == 120
+  expect only_status(report(failure, headers: "Date: 1 Jan 1970 00:02\n")).report.dated is none
+}
+
+test "the returned mail names the original, or else In-Reply-To, and never the report's own id" {
+  reply = "Message-ID: <own@x>\nIn-Reply-To: <reply@x>\n"
+  encoded = "Content-Type: message/global\nContent-Transfer-Encoding: base64\n\n"
+    + codec.base64("Message-ID: <w@x>\n\nHello\n")
+  expect only_status(report(failure, each(returned, encoded), reply)).message_id == "w@x"
+  expect only_status(report(failure, "\nnothing", reply)).message_id == "reply@x"
+  expect only_status(report(failure, "\nnothing", "Message-ID: <own@x>\n")).message_id is none
+}
+
+test "a report is found inside a wrapper, but not inside an attached message" {
+  wrapper = "Content-Type: multipart/mixed; boundary=outer\n\n--outer\n"
+  expect only_status("{wrapper}{report(failure)}--outer--\n").message_id == "w@x"
+  expect read_message("{wrapper}Content-Type: message/rfc822\n\n{report(failure)}--outer--\n")
+    == Reading {}
+}
+
+test "a bounce in prose is a problem, and other mail is nothing" {
+  header = each("From: Mailer-Daemon@x", "From: postmaster@x", "X-Failed-Recipients: ann@x")
+  expect read_message("{header}\n\nSorry.\n") == Reading { problem: :no_status_part }
+  expect read_message("From: ann@x\nIn-Reply-To: <w@x>\n\n{failure}") == Reading {}
+}
+
+test "a damaged bounce never reads as a delivery" (position: u16, new_byte: u8?) {
+  var damaged = copy bounce
+  index = Int(position) % damaged.size
+  if new_byte is some(byte) { damaged[index] = byte } else { damaged.truncate(index) }
+  expect read_message(damaged).statuses.all(status => status.report.outcome is :failed)
+}
