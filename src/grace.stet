@@ -2,6 +2,7 @@
 //
 // The clock stands still from the first warning until a notice tells the user. Each run works that
 // out afresh from the notices, so it doesn't matter how late a report arrives or the command runs.
+import json { Json }
 import ./instant { Deadline, Instant, Seconds }
 import ./notice { Notice }
 
@@ -16,6 +17,8 @@ pub type Grace {
   claim every method {
     @deadline == old @deadline and @paused_seconds >= old @paused_seconds
   }
+
+pub Grace is Json
 
 // Until it has a warning, a pause would begin at the deadline. So if the first warning is sent
 // after that, the new deadline still isn't one that passed before the user was told.

@@ -28,6 +28,11 @@ pub data Notice {
   events: List<Event> = [],
 }
 
+// Mail servers change the case of addresses, and next to none tell two apart by it.
+pub fn Notice.is_to(self, address: Str) -> Bool {
+  @recipient.lower_ascii() == address.lower_ascii()
+}
+
 pub fn Notice.has(self, outcome: Outcome) -> Bool {
   claim result == any event in @events { event.report.outcome == outcome }
 
@@ -83,7 +88,7 @@ fn Notice.is_confirmed_by(self, event: Event) -> Bool {
   }
 }
 
-pub fn earlier(first: Instant?, second: Instant?) -> Instant? {
+fn earlier(first: Instant?, second: Instant?) -> Instant? {
   if first is some(a) and second is some(b) { min(a, b) } else { first else second }
 }
 
