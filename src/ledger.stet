@@ -77,7 +77,7 @@ fn put_warning(edit notices: List<Notice>, warning: Warning) {
   })
 
   if known is some(at) {
-    notices[at] = Notice { ..listed, events: notices[at].events }
+    notices[at] = Notice { ..listed, events: copy notices[at].events }
   } else {
     notices.push(listed)
   }
