@@ -17,6 +17,8 @@ pub type Deadline = Int where first <= it <= last + (last - first)
 // Drops any fraction of a second.
 pub fn of(moment: Moment) -> Instant? { Instant.of(moment.ms().floor_div(1000)) }
 
+pub fn now() -> Instant { of(Clock.now()) else panic("the year is between 0 and 9999") }
+
 // Reads an RFC 3339 time, such as 2027-01-04T09:00:00Z.
 pub fn parse(text: Str) -> Instant? { of(try time.parse(text)) }
 
