@@ -1,39 +1,54 @@
-// quota-notices MAILBOX WARNINGS --state FOLDER
+// quota-notices MAILBOX WARNINGS --state FOLDER --from ADDRESS
 import cli
+import error
 import io
 import json
+import settings
+import smtp
 import system
 import extra/mbox
 import ./instant
 import ./ledger
 import ./mailbox
+import ./sending
 import ./state
 import ./summary
 import ./warnings
 
-// Pauses the grace clock of each user who was never told of their quota deadline.
+// Pauses the grace clock of each user who was never told of their quota deadline, and mails their
+// fallback address through the relay that SMTP names, as HOST:PORT.
 data Options {
   mailbox: cli.File,   // the mbox file where delivery reports land
   warnings: cli.File,  // the CSV file of warnings that were sent
   state: cli.File,     // the folder that keeps the clocks between runs
+  sender: Text,        // who the notices are from, whose bounces should land in MAILBOX
 }
 
 Options is cli.Cli {
-  mailbox as "MAILBOX", warnings as "WARNINGS", state as "--state FOLDER"
+  mailbox as "MAILBOX",
+  warnings as "WARNINGS",
+  state as "--state FOLDER",
+  sender as "--from ADDRESS"
 }
 
 // Returns the summary, and whether anyone is still paused.
-fn run(mailbox_path: Path, list_path: Path, folder: Path) -> (Text, Bool) {
+fn run(options: Options, sender: smtp.Address) -> (Text, Bool) {
+  relay = sending.relay_from_settings()
+  folder = options.state.path()
   _lock = state.lock(folder)
   var book = state.load(folder)
-  list = io.read_text(list_path)
+
+  list = io.read_text(options.warnings.path())
   now = instant.now()
   listed = book.set_warnings(warnings.parse(list, now))
-  strays = mailbox.read_reports(mailbox_path, edit book, now)
+  strays = mailbox.read_reports(options.mailbox.path(), edit book, now)
   for entry in listed { book.graces[entry.index].update_clock(now) }
+
+  obstacles = sending.notify_paused(edit book, listed, relay, sender, folder, now)
   state.save(folder, book)
 
-  (summary.write(book, listed, strays), listed.any(entry => book.graces[entry.index].is_paused()))
+  is_anyone_paused = listed.any(entry => book.graces[entry.index].is_paused())
+  (summary.write(book, listed, obstacles, strays), is_anyone_paused)
 }
 
 fn report_error(exit_code: u8, message: Str) -> u8 {
@@ -42,13 +57,14 @@ fn report_error(exit_code: u8, message: Str) -> u8 {
 
 fn main() -> u8 {
   options = cli.read<Options>("quota-notices") catch e { return cli.report(e) }
-  (output, is_anyone_paused) = run(
-    options.mailbox.path(),
-    options.warnings.path(),
-    options.state.path(),
-  ) catch failure {
+  sender = smtp.Address.parse(options.sender)
+    else return cli.report(cli.invalid("quota-notices", "--from has to be a mail address"))
+
+  (output, is_anyone_paused) = run(options, sender) catch failure {
     return report_error(2, match failure {
       io.Error(e) => "{e}"
+      settings.Invalid(e) => "{e}"
+      error.Error(e) => e.operator_message()
       json.Error(e) => "the ledger in {options.state.text()} can't be read: {e}"
       mbox.FormatError(_) => "{options.mailbox.text()} isn't an mbox file"
       mbox.TooLargeError(_) => panic("a message may be of any size")

@@ -6,8 +6,14 @@ import ./instant
 import ./ledger { Ledger, Listed }
 import ./mailbox { Stray }
 import ./notice { Notice, Outcome }
+import ./sending { Obstacle }
 
-pub fn write(book: Ledger, listed: [Listed], strays: [Stray]) -> Text {
+pub fn write(
+  book: Ledger,
+  listed: [Listed],
+  obstacles: Map<Size, Obstacle>,
+  strays: [Stray],
+) -> Text {
   var lines = List<Text>(), paused = 0, resumed = 0
   for entry in listed {
     period = book.graces[entry.index]
@@ -20,6 +26,9 @@ pub fn write(book: Ledger, listed: [Listed], strays: [Stray]) -> Text {
     }
 
     lines.append(describe_pause(period))
+    if obstacles.get(entry.index) is some(obstacle) {
+      lines.push("  {describe_obstacle(obstacle)}")
+    }
   }
 
   lines.append(strays.map(describe_stray))
@@ -71,6 +80,15 @@ fn last_detail(sent: Notice, outcome: Outcome) -> Text? {
 
 fn after_colon(detail: Str) -> Text {
   if detail.is_empty() { "" } else { ": {detail}" }
+}
+
+fn describe_obstacle(obstacle: Obstacle) -> Text {
+  match obstacle {
+    :unusable(reason) => "no notice was sent: {reason.message}"
+    :not_accepted(reply) => "the relay didn't accept the fallback notice: {reply}"
+    :relay_fault(reason) => "no notice was sent, because the relay can't be used: {reason}"
+    :no_answer => "the relay didn't say whether it accepted the fallback notice"
+  }
 }
 
 fn describe_stray(stray: Stray) -> Text {

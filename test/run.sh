@@ -23,10 +23,11 @@ user,address,fallback,message_id,sent_at,deadline
 ann,ann@example.edu,,<w1@example.edu>,2021-01-04T09:00:00Z,2021-01-11T09:00:00Z
 END
 : > mbox
-expect_exit 1 "$PROGRAM" mbox warnings.csv --state state
+export SMTP="127.0.0.1:$PORT"
+expect_exit 1 "$PROGRAM" mbox warnings.csv --state state --from storage@example.edu
 expect_text out 'ann: still paused'
 
-expect_exit 2 "$PROGRAM" missing warnings.csv --state state
+expect_exit 2 "$PROGRAM" missing warnings.csv --state state --from storage@example.edu
 expect_text err 'no such file or folder'
 
 expect_exit 0 "$PROGRAM" --help
