@@ -1,4 +1,5 @@
 // These tests run the real main on a simulated machine.
+import tasks
 import server/scenarios {
   CommandResult, Behavior, Checkpoint, OutgoingCall, set_peer_behavior, checkpoint,
   mail_relay_address, move_clock, read_file, run_command, set_peer, write_file,
@@ -255,4 +256,99 @@ test "a changed deadline is refused" with scenarios {
 
 test "a damaged ledger is refused" with scenarios {
   expect_refusal("state/ledger.json", each("", "\{"), "the ledger in state can't be read")
+}
+
+// The rest of a line that begins with this label.
+fn after_label(text: Str, label: Str) -> Text {
+  (text.cut_text(label).1 else panic("the text has that label")).cut('\n').0
+}
+
+test "whatever fails, the user is told and keeps the deadline that they were given" with scenarios {
+  with_files([row("ann", "yes")], [on_warning("ann", "failed", "5.1.1", "09:20:00")], () => {
+    _ = simulate(() => run_command(command))
+    result = run_command(command)
+    expect result.exit_code == 0 and result.stdout.starts_with("ann: resumed")
+    expect not sent().is_empty()
+    deadline = after_label(result.stdout, " is now ")
+    for call in sent() {
+      expect after_label(call.body, "New deadline: ").cut(' ').0 <= deadline
+    }
+  })
+}
+
+test "whatever fails, the bounce of a notice that went out can be paired" with scenarios {
+  with_files([row("ann")], [], () => {
+    _ = simulate(() => run_command(command))
+    write_file("mbox", sent().map(call => on_notice(call, "failed", "5.1.1", "10:00:01")).join(""))
+    set_peer("smtp", :down, optional: true)
+    result = run_command(command)
+    expect result.exit_code == 1 and result.stdout.starts_with("ann: still paused")
+    expect not result.stdout.contains("unpaired")
+  })
+}
+
+test "runs at the same time send each user one notice" with scenarios {
+  with_files([row("ann"), row("bob")], [], () => {
+    results = simulate(only: [], () => tasks.map_index(3, _ => run_command(command)))
+    expect results.all(result => result.exit_code == 0 and result.stdout == results[0].stdout)
+    expect recipients() == ["ann@home.test", "bob@home.test"]
+  })
+}
+
+table News  | status: Str {
+  failed    | "5.1.1"
+  delayed   | "4.4.1"
+  relayed   | "2.0.0"
+  delivered | "2.0.0"
+}
+
+type Minute = Int where 0 <= it <= 59
+type Subject = first_warning | second_warning | other_mail
+data Heard { subject: Subject, news: News, minute: Minute }
+
+// Whether one warning had reached the user by this minute past nine, from the README's words.
+fn model_is_told(heard: [Heard], was_accepted: Bool, minute: Int) -> Bool {
+  if heard.any(report => report.news is :failed) { return false }
+  last_delay = heard.filter(report => report.news is :delayed).map(report => report.minute).max()
+  (was_accepted and last_delay is none)
+    or heard.any(report => report.news is :delivered and report.minute <= minute)
+    or heard.any(
+      report => report.news is :relayed and (last_delay else -1) < report.minute <= minute
+    )
+}
+
+test "the pause is the time without a notice, counted minute by minute" (
+  heard: List<Heard>,
+  was_accepted: Bool,
+) with scenarios {
+  first = heard.filter(report => report.subject is :first_warning)
+  second = heard.filter(report => report.subject is :second_warning)
+  var minutes = 0
+  for minute in 0..60 {
+    if not model_is_told(first, was_accepted, minute) and not model_is_told(second, false, minute) {
+      minutes += 1
+    }
+  }
+
+  rows = [
+    row("ann", if was_accepted { "yes" } else { "no" }).replace("ann@warn", "first_warning@warn"),
+    row("ann").replace("ann@warn", "second_warning@warn"),
+  ]
+  reports = heard.map(one => {
+    at = "09:{one.minute.zero_pad(2)}:00"
+    report("{one.subject.name}@warn.test", "ann@work.test", one.news.name, one.news.status, at)
+  })
+
+  with_files(rows, reports, () => {
+    output = run_command(command).stdout
+    expect output.count("unpaired report") == heard.count(one => one.subject is :other_mail)
+    expect sent().size == if minutes == 60 { 1 } else { 0 }
+    if minutes == 0 {
+      expect output.ends_with("1 never paused\n")
+    } else {
+      expect output.starts_with("ann: resumed after {minutes * 60} s")
+      expect after_label(output, " is now ")
+        == "2027-01-11T{(9 + minutes / 60).zero_pad(2)}:{(minutes % 60).zero_pad(2)}:00Z"
+    }
+  })
 }
