@@ -19,3 +19,30 @@
 4. A report that can't be paired with a mail that was sent is listed, and changes nobody's clock.
 5. A fallback notice only restarts my clock once the mail server has accepted it.
 6. Time that I've been given is never taken back, so my deadline is never earlier than a notice said.
+
+## Other rules
+- Warnings with the same user and deadline are one grace period, and any one of them can tell the
+  user. Its fallback address is the last one in its rows.
+- If the first warning was sent after the deadline, the pause begins at the deadline.
+- A pause that a run has saved stands, even if a later report shows an earlier delivery. Undoing one
+  that came from a mistake in the list takes an edit to the ledger, whose times are Unix seconds.
+- One bad row refuses the whole list. So does a `sent_at` in the future, two rows that disagree about
+  one warning, or a known warning with a new deadline. A bad fallback address only affects its user.
+- A warning that's taken off the list stops counting. A grace period with none left is neither
+  mailed nor printed. Both stay in the ledger, and their reports are still paired.
+- Fractions of a second are dropped, and times are printed in UTC.
+- A report is paired by its Message-ID and recipient. The id is the returned mail's, or else the
+  report's In-Reply-To. If it has neither, an envelope id will do, unless two mails to that recipient
+  share it. Original-Recipient is tried before Final-Recipient, and addresses ignore ASCII case.
+- Where a report's action and status disagree, the worse news wins. `failed` is permanent even with
+  a 4.x.x status, and `expanded` counts as `relayed`.
+- A report is dated by its Last-Attempt-Date or else its Date, but no earlier than the mail was sent
+  and no later than the run that first read it, which also dates one that has neither.
+- A bounce with no readable status fields is listed as unreadable and changes no clock. Other mail
+  is ignored. Neither these nor unpaired reports affect the exit code.
+- A paused user gets one try for each run. An address that has bounced in this grace period isn't
+  tried again, but one that the relay refused, or whose notice is delayed, is.
+- If the relay itself can't be used, the rest of that run's notices wait for the next run.
+- If the relay's answer is lost, or a crash comes within seconds of it, the user stays paused and
+  gets a second notice.
+- Runs with the same state folder wait for each other.
