@@ -3,10 +3,12 @@ import cli
 import error
 import io
 import json
+import net
 import settings
 import smtp
 import system
 import extra/mbox
+import server/mail
 import ./instant
 import ./ledger
 import ./mailbox
@@ -14,6 +16,14 @@ import ./sending
 import ./state
 import ./summary
 import ./warnings
+
+// Only a relay on this machine is used without TLS, and mail is never just logged.
+claim before mail.relay_plain {
+  last settings.peer returned some(peer) and net.is_loopback(peer.host)
+}
+
+claim never uses mail.any_relay
+claim never uses mail.log_relay
 
 // Pauses the grace clock of each user who was never told of their quota deadline, and mails their
 // fallback address through the relay that SMTP names, as HOST:PORT.

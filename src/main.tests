@@ -1,8 +1,9 @@
 // These tests run the real main on a simulated machine.
 import tasks
 import server/scenarios {
-  CommandResult, Behavior, Checkpoint, OutgoingCall, set_peer_behavior, checkpoint,
-  mail_relay_address, move_clock, read_file, run_command, set_peer, write_file,
+  CommandResult, Behavior, Checkpoint, OutgoingCall, set_peer_behavior, checkpoint, close,
+  start_command, listen_at, mail_relay_address, move_clock, read_file, run_command, set_peer, write,
+  write_file,
 }
 
 const command = "mbox warnings.csv --state state --from storage@work.test"
@@ -190,6 +191,40 @@ test "a bad relay or sender is refused before anything is done" with scenarios {
   with_files([row("ann")], [], () => {
     result = run_command(each("SMTP=log {command}", "SMTP= {command}", "{command}@"))
     expect result.exit_code == 2 and read_file("state/ledger.json") is none
+  })
+}
+
+// Plays a relay that doesn't offer TLS, and returns what it's sent after its answer to EHLO.
+fn play_relay_without_tls() -> Text {
+  expect write("relay", "220 ready\r\n", 5s)[0].body.starts_with("EHLO")
+  answer = write("relay", "250-relay\r\n250 AUTH PLAIN\r\n", 5s)[0].body
+  close("relay")
+  answer
+}
+
+test "only a relay on this machine that needs no login is used without TLS" with scenarios {
+  (settings, is_used) = each(
+    ("SMTP=relay.test:2525", false),
+    ("SMTP=127.0.0.1.relay.test:2525", false),
+    ("SMTP=relay.test:2525 SMTP_LOGIN=storage:secret@relay.test", false),
+    ("SMTP=localhost:2525 SMTP_LOGIN=storage:secret@localhost", false),
+    ("SMTP=localhost:2525", true),
+  )
+  with_files([row("ann")], [], () => {
+    listen_at("relay", 2525)
+    running = start_command("{settings} {command}")
+    received = play_relay_without_tls()
+    expect if is_used { received.starts_with("MAIL FROM") } else { received == "" }
+    expect running.wait_for_exit(1m) == 1
+  })
+}
+
+test "a relay on another machine is used if it has TLS" with scenarios {
+  with_files([row("ann")], [], () => {
+    relay = mail_relay_address("smtp").replace("127.0.0.1", "relay.test")
+    login = each("", "SMTP_LOGIN=storage:secret@relay.test")
+    expect run_command("SMTP={relay} {login} {command}").exit_code == 0
+    expect recipients() == ["ann@home.test"]
   })
 }
 
