@@ -76,6 +76,31 @@ test "the returned mail names the original, or else In-Reply-To, and never the r
   expect only_status(report(failure, "\nnothing", "Message-ID: <own@x>\n")).message_id is none
 }
 
+test "the returned mail may be whole or only headers, and may be international" {
+  content_type = each(
+    "message/rfc822",
+    "text/rfc822-headers",
+    "message/rfc822-headers",
+    "message/global",
+    "message/global-headers",
+  )
+  last_part = "Content-Type: {content_type}\n\nMessage-ID: <w@x>\n"
+  expect only_status(report(failure, last_part)).message_id == "w@x"
+}
+
+test "an international report is read, even if it was encoded on the way" {
+  fields = "Reporting-MTA: dns; x\n\nFinal-Recipient: utf-8; zoë@x\nAction: failed\nStatus: 5.1.1\n"
+  body = each("\n{fields}", "Content-Transfer-Encoding: base64\n\n{codec.base64(fields)}")
+  message = "Content-Type: multipart/report; report-type=global-delivery-status; boundary=b\n\n"
+    + "--b\nContent-Type: message/global-delivery-status\n{body}\n--b\n{returned}\n--b--\n"
+  expect only_status(message) == Status {
+    message_id: "w@x",
+    envelope_id: none,
+    recipients: ["zoë@x"],
+    report: Report { outcome: :failed, detail: "5.1.1", dated: none },
+  }
+}
+
 test "a report is found inside a wrapper, but not inside an attached message" {
   wrapper = "Content-Type: multipart/mixed; boundary=outer\n\n--outer\n"
   expect only_status("{wrapper}{report(failure)}--outer--\n").message_id == "w@x"
@@ -84,7 +109,13 @@ test "a report is found inside a wrapper, but not inside an attached message" {
 }
 
 test "a bounce in prose is a problem, and other mail is nothing" {
-  header = each("From: Mailer-Daemon@x", "From: postmaster@x", "X-Failed-Recipients: ann@x")
+  header = each(
+    "From: Mailer-Daemon@x",
+    "From: postmaster@x",
+    "X-Failed-Recipients: ann@x",
+    "Content-Type: multipart/report; report-type=Delivery-Status",
+    "Content-Type: multipart/report; report-type=global-delivery-status",
+  )
   expect read_message("{header}\n\nSorry.\n") == Reading { problem: :no_status_part }
   expect read_message("From: ann@x\nIn-Reply-To: <w@x>\n\n{failure}") == Reading {}
 }

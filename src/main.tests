@@ -253,6 +253,35 @@ test "reports that can't be paired are listed, and change no clock" with scenari
   })
 }
 
+test "a false Content-Length doesn't hide the next report" with scenarios {
+  bounce = on_warning("ann", "failed", "5.1.1", "09:20:00")
+  body = "Hello.\n\n"
+
+  // The length ends at the bounce's end, with or without the blank line after it.
+  length = body.size + bounce.size - each(0, 1)
+  forged = "From eve Mon Jan  4 09:10:00 2027\nContent-Length: {length}\n\n{body}"
+  next = each("", on_warning("ann", "delayed", "4.4.1", "09:10:00"))
+  with_files([row("ann", "yes")], [forged, bounce, next], () => {
+    expect run_command(command).stdout.contains("warning to ann@work.test bounced: 5.1.1")
+  })
+}
+
+test "a stray report is numbered as a mail reader shows it, and named by what it has"
+    with scenarios {
+  folder_data = "From MAILER-DAEMON Mon Jan  4 09:00:00 2027\nFrom: MAILER-DAEMON\n"
+    + "Subject: DON'T DELETE THIS MESSAGE -- FOLDER INTERNAL DATA\nX-IMAP: 1799053200 0000000002\n\n"
+  nameless = on_warning("ann", "failed", "", "09:20:00").replace("Message-ID", "Subject")
+  enveloped = nameless.replace("Reporting-MTA", "Original-Envelope-Id: e1\nReporting-MTA")
+  with_files([row("ann", "yes")], [folder_data, nameless, enveloped], () => {
+    expect run_command(command).stdout == """
+      unpaired report in message 1: a mail with no id to ann@work.test, failed
+      unpaired report in message 2: envelope e1 to ann@work.test, failed
+      0 still paused, 0 resumed, 1 never paused
+
+      """
+  })
+}
+
 test "a bounce is remembered after the mailbox is emptied" with scenarios {
   with_files([row("ann", "yes")], [on_warning("ann", "failed", "5.1.1", "09:20:00")], () => {
     set_peer("smtp", :down)
