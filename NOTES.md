@@ -33,7 +33,8 @@
 - Fractions of a second are dropped, and times are printed in UTC.
 - A report is paired by its Message-ID and recipient. The id is the returned mail's, or else the
   report's In-Reply-To. If it has neither, an envelope id will do, unless two mails to that recipient
-  share it. Original-Recipient is tried before Final-Recipient, and addresses ignore ASCII case.
+  share it. Original-Recipient is tried before Final-Recipient.
+- Addresses ignore ASCII case, and an international domain is the same as its `xn--` form.
 - Where a report's action and status disagree, the worse news wins. `failed` is permanent even with
   a 4.x.x status, and `expanded` counts as `relayed`.
 - A report is dated by its Last-Attempt-Date or else its Date, but no earlier than the mail was sent

@@ -174,6 +174,17 @@ test "a notice that bounces pauses its user again, until there's another address
   })
 }
 
+test "a notice's bounce is paired however the address was spelled on the way" with scenarios {
+  fallback = each("ann@bücher.test", "Ann@BÜcher.test", "zoë@bücher.test", "a..b@home.test")
+  with_files([row("ann").replace("ann@home.test", fallback)], [], () => {
+    expect run_command(command).exit_code == 0
+    write_file("mbox", on_notice(sent()[0], "failed", "5.1.1", "10:05:00"))
+    set_time("11:00:00")
+    expect run_command(command).stdout.starts_with("ann: still paused after 7200 s")
+    expect sent().size == 1
+  })
+}
+
 test "a notice that's delayed doesn't count, so another is sent" with scenarios {
   with_files([row("ann")], [], () => {
     _ = run_command(command)

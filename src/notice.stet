@@ -1,4 +1,5 @@
 // One mail to one address, and whether it told its user of their deadline.
+import ./addresses
 import ./instant { Instant }
 
 // What a delivery report says became of a mail. `relayed` means that another server accepted it,
@@ -28,9 +29,8 @@ pub data Notice {
   events: List<Event> = [],
 }
 
-// Mail servers change the case of addresses, and next to none tell two apart by it.
 pub fn Notice.is_to(self, address: Str) -> Bool {
-  @recipient.lower_ascii() == address.lower_ascii()
+  addresses.key(@recipient) == addresses.key(address)
 }
 
 pub fn Notice.has(self, outcome: Outcome) -> Bool {

@@ -1,4 +1,5 @@
 // Pairs each delivery status with the notices that it's about.
+import ./addresses
 import ./dsn { Status }
 import ./instant { Instant }
 import ./ledger { Ledger }
@@ -21,7 +22,7 @@ type MailId = message(Text) | envelope(Text)
 // A notice's position in the ledger.
 data Place { grace: Size, notice: Size }
 
-// Finds notices by an id and a lowercase address, so that pairing doesn't search the whole ledger.
+// Finds notices by an id and an address's key, so that pairing doesn't search the whole ledger.
 pub type Index { places: Map<(MailId, Text), List<Place>> }
 
 pub fn Index.new(book: Ledger) -> Index {
@@ -29,7 +30,7 @@ pub fn Index.new(book: Ledger) -> Index {
   for grace_index, period in book.graces {
     for notice_index, sent in period.notices {
       place = Place { grace: grace_index, notice: notice_index }
-      address = sent.recipient.lower_ascii()
+      address = addresses.key(sent.recipient)
       places.get_or_insert((:message(sent.message_id), address), []).push(place)
       if sent.envelope_id is some(id) {
         places.get_or_insert((:envelope(id), address), []).push(place)
@@ -49,7 +50,7 @@ fn Index.find(self, status: Status, book: Ledger) -> List<Place> {
   }
 
   for address in status.recipients {
-    places = @places.get((id, address.lower_ascii())) else continue
+    places = @places.get((id, addresses.key(address))) else continue
     mails = Set.of(places.map(place => book.graces[place.grace].notices[place.notice].message_id))
 
     // If an envelope id was used for two mails to this address, the report could be about either.

@@ -23,6 +23,7 @@ fn bounced(message_id: Text?, envelope_id: Text?, recipients: List<Text>) -> Lis
     warning("cat", "first@x", "reused"),
     warning("cat", "second@x", "reused"),
     warning("dan", "shared@x"),
+    Warning { ..warning("eve", "abroad@x"), address: "eve@bücher.test" },
     Warning { ..warning("dan", "shared@x"), user: "dans-lab" },
   ])
 
@@ -41,6 +42,11 @@ test "a report is paired by its mail and its recipient" {
   expect bounced(none, "e1", ["ann@x"]) == ["ann"]
   expect bounced("first@x", "reused", ["cat@x"]) == ["cat"]
   expect bounced("shared@x", none, ["dan@x"]) == ["dan", "dans-lab"]
+}
+
+test "a domain that isn't ASCII may be named in either form" {
+  expect bounced("abroad@x", none, [each("eve@bücher.test", "eve@xn--bcher-kva.test")]) == ["eve"]
+  expect bounced("abroad@x", none, ["eve@bucher.test"]) == []
 }
 
 test "the original recipient comes before the final one" {

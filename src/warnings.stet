@@ -1,5 +1,6 @@
 // Reads the list of warnings that were sent, which is a CSV file.
 import csv
+import ./addresses
 import ./instant { Instant }
 
 pub data Warning {
@@ -38,7 +39,7 @@ fn read_rows(text: Str, now: Instant) -> List<Warning> {
   var warnings = Map<(Text, Instant, Text, Text), Warning>()
   while rows.next() {
     warning = read_warning(rows, now)
-    key = (warning.user, warning.deadline, warning.message_id, warning.address.lower_ascii())
+    key = (warning.user, warning.deadline, warning.message_id, addresses.key(warning.address))
     if warnings.get_or_insert(key, warning) != warning {
       fail invalid(rows, "an earlier row has the same warning with other details")
     }

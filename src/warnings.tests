@@ -44,3 +44,9 @@ test "a bad list is refused with its line" {
     == "3: an earlier row has the same warning with other details"
   expect problem_with("{header}\nann,ann@x").starts_with("2: ")
 }
+
+test "two spellings of one address don't make two warnings" {
+  other = each("Ann@bücher.test", "ann@xn--bcher-kva.test")
+  expect problem_with("{header}\nann,ann@bücher.test,,w@x,{times}\nann,{other},,w@x,{times}")
+    == "3: an earlier row has the same warning with other details"
+}
