@@ -34,7 +34,8 @@
 - A report is paired by its Message-ID and recipient. The id is the returned mail's, or else the
   report's In-Reply-To. If it has neither, an envelope id will do, unless two mails to that recipient
   share it. Original-Recipient is tried before Final-Recipient.
-- Addresses ignore ASCII case, and an international domain is the same as its `xn--` form.
+- Addresses ignore ASCII case, and an international domain is the same as its `xn--` form. A report's
+  `utf-8` address may use RFC 6533's escapes.
 - Where a report's action and status disagree, the worse news wins. `failed` is permanent even with
   a 4.x.x status, and `expanded` counts as `relayed`.
 - A report is dated by its Last-Attempt-Date or else its Date, but no earlier than the mail was sent

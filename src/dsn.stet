@@ -167,8 +167,25 @@ fn without_type(value: Str) -> Str { (value.cut(';').1 else value).trim() }
 
 fn address(headers: mime.Headers, name: Str) -> Text? {
   value = try field(headers, name)
-  (try mime.parse_mailboxes_lossy(without_type(value)).first()).address
+  written = (try mime.parse_mailboxes_lossy(without_type(value)).first()).address
+  if value.cut(';').0.trim().equals_no_case_ascii("utf-8") { unescape(written) } else { written }
 }
+
+// An address of type utf-8 may write any character by its number, as in zo\x{EB} (RFC 6533).
+fn unescape(written: Str) -> Text {
+  pieces = written.split_text(`\x{`).list()
+  var plain: Text = pieces[0]
+  for piece in pieces[1..] {
+    (digits, rest) = piece.cut('}')
+    character = escaped_character(digits) else return written
+    plain.push_char(character)
+    plain.add(rest else return written)
+  }
+
+  plain
+}
+
+fn escaped_character(digits: Str) -> Char? { Char.of(try u32.of(try digits.parse_digits(16))) }
 
 fn date(headers: mime.Headers, name: Str) -> Instant? {
   parsed = try zone.parse_email_date(try field(headers, name))

@@ -101,6 +101,19 @@ test "an international report is read, even if it was encoded on the way" {
   }
 }
 
+fn recipient_of(value: Str) -> Text {
+  only_status(report(failure.replace("rfc822; ann@x", value))).recipients[0]
+}
+
+test "an international address's escapes are undone" {
+  expect recipient_of(`utf-8; zo\x{EB}@x`) == "zoë@x"
+  expect recipient_of(`UTF-8;\x{5C71}\x{2b}a@b\x{FC}cher.test`) == "山+a@bücher.test"
+  expect recipient_of(`rfc822; zo\x{EB}@x`) == `zo\x{EB}@x`
+
+  broken = each(`zo\x{}@x`, `zo\x{D800}@x`, `zo\x{FFFFFFFFF}@x`, `zo@x\x{EB`)
+  expect recipient_of("utf-8; {broken}") == broken
+}
+
 test "a report is found inside a wrapper, but not inside an attached message" {
   wrapper = "Content-Type: multipart/mixed; boundary=outer\n\n--outer\n"
   expect only_status("{wrapper}{report(failure)}--outer--\n").message_id == "w@x"
