@@ -140,6 +140,69 @@ test "the clock stays paused until the relay accepts the notice" with scenarios 
   })
 }
 
+// The ledger that's on disk.
+fn saved() -> ledger.Ledger {
+  ledger.decode(read_file("state/ledger.json") else panic("a run has saved the ledger"))
+}
+
+// Whom each fallback notice in the saved ledger is to.
+fn recorded_notices() -> List<Text> {
+  saved().graces
+    .flat_map(period => period.notices.filter(record => record.kind is :fallback))
+    .map(record => record.recipient)
+}
+
+test "a notice that the relay refused leaves no record" with scenarios {
+  with_files([row("ann"), row("bob")], [], () => {
+    code = each(451, 550)
+    set_peer_behavior("smtp", Behavior { response: :status(code), path: "ann@home.test" })
+    output = run_command(command).stdout
+    expect output.lines()[2] == "  warning to ann@work.test has no confirmation"
+    expect output.lines()[3].starts_with("  the relay didn't accept the fallback notice: {code}")
+    expect recorded_notices() == ["bob@home.test"]
+  })
+}
+
+test "once the relay has failed, no other notice is tried or recorded" with scenarios {
+  with_files([row("ann"), row("bob")], [], () => {
+    listen_at("relay", 2525)
+    listen_at("second try", 2525)
+    running = start_command("SMTP=localhost:2525 {command}")
+    _ = write("relay", "554 no service\r\n", 5s)
+    close("relay")
+    expect write("second try", "220 ready\r\n", 5s)[0].end is :refused
+    expect running.wait_for_exit(1s) == 1
+    expect running.stdout().count("because the relay can't be used: 554 no service") == 2
+    expect recorded_notices() == []
+  })
+}
+
+test "a notice that the relay never answered is kept, and a report can confirm it" with scenarios {
+  with_files([row("ann")], [], () => {
+    set_peer("smtp", :drop)
+    lost = run_command(command)
+    expect lost.exit_code == 1 and lost.stdout.contains("the relay didn't say whether it accepted")
+    expect recorded_notices() == ["ann@home.test"]
+
+    write_file("mbox", on_notice(sent()[0], "delivered", "2.0.0", "10:05:00"))
+    set_time("11:00:00")
+    expect run_command(command).stdout.starts_with("ann: resumed after 3900 s")
+    expect sent().size == 1
+  })
+}
+
+test "a crash in a long run forgets no notice that was accepted long before" with scenarios {
+  with_files([row("ann"), row("bob")], [], () => {
+    set_peer("smtp", :slow(20s))
+    running = start_command(command)
+    _ = tasks.sleep(30s)
+    running.signal(:kill)
+
+    expect run_command(command).stdout.starts_with("ann: resumed after 3620 s")
+    expect recipients() == ["ann@home.test", "bob@home.test", "bob@home.test"]
+  })
+}
+
 test "the wait for a slow relay is part of the pause" with scenarios {
   with_files([row("ann"), row("bob")], [], () => {
     set_peer("smtp", :slow(20s))
