@@ -107,17 +107,44 @@ fn field_groups(body: Str) -> List<mime.Headers> {
 }
 
 fn read_recipient(group: mime.Headers, sent: Instant?) -> Report? {
-  // Where recipients run together, we can't tell whose status is whose.
-  if ["action", "final-recipient"].any(name => group.get_all(name).size > 1) { return none }
+  claim result?.outcome
+    == if runs_together(group) {
+      none
+    } else {
+      read_outcome(first_word(group, "action").lower_ascii(), first_word(group, "status"))
+    }
 
-  action = Action.from_name(first_word(group, "action").lower_ascii()) else :unknown
+  if runs_together(group) { return none }
+
+  action = first_word(group, "action").lower_ascii()
   code = first_word(group, "status")
   diagnostic = without_type(field(group, "diagnostic-code") else "")
   Report {
-    outcome: try outcome(action, status_class(code)),
+    outcome: try read_outcome(action, code),
     detail: "{code} {diagnostic.words().list().join(" ")}".trim(),
     dated: date(group, "last-attempt-date") else sent,
   }
+}
+
+// Where recipients run together, we can't tell whose status is whose.
+fn runs_together(group: mime.Headers) -> Bool {
+  ["action", "final-recipient"].any(name => group.get_all(name).size > 1)
+}
+
+// Takes the Action field's word in lowercase, and the Status field's code.
+fn read_outcome(action: Str, code: Str) -> Outcome? {
+  // Either field is enough for bad news, whatever the other says.
+  spec says_failed = action == "failed" or code.starts_with("5.")
+  spec says_delayed = action == "delayed" or code.starts_with("4.")
+  claim (result is some(:failed)) == says_failed
+  claim (result is some(:delayed)) == (says_delayed and not says_failed)
+
+  // Good news takes both.
+  claim (result is some(:delivered)) == (action == "delivered" and code.starts_with("2."))
+  claim (result is some(:relayed))
+    == ((action == "relayed" or action == "expanded") and code.starts_with("2."))
+
+  outcome(Action.from_name(action) else :unknown, status_class(code))
 }
 
 type Action = failed | delayed | delivered | relayed | expanded | unknown

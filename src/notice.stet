@@ -92,11 +92,40 @@ fn earlier(first: Instant?, second: Instant?) -> Instant? {
   if first is some(a) and second is some(b) { min(a, b) } else { first else second }
 }
 
+// Whether this is the earlier notice with that one report on it, and no other change.
+pub spec fn Notice.is_with_report(self, earlier: Notice, report: Report, now: Instant) -> Bool {
+  if any event in earlier.events { event.report == report } { return self == earlier }
+
+  self == Notice { ..earlier, events: @events }
+    and @events.size == earlier.events.size + 1
+    and @events[..earlier.events.size] == earlier.events
+    and @events[earlier.events.size].report == report
+    and @events[earlier.events.size].at == counts_from(report, earlier.sent_at, now)
+}
+
+// A report's own date is believed if it's possible. No report counts from before the sending.
+spec fn counts_from(report: Report, sent_at: Instant, now: Instant) -> Int {
+  if now < sent_at { return sent_at }
+  match report.dated {
+    some(dated) if dated < sent_at => sent_at
+    some(dated) if dated <= now => dated
+    else => now
+  }
+}
+
 // Adds a report, unless an earlier run has already read it.
 pub fn Notice.add_report(edit self, report: Report, now: Instant) {
+  claim @is_with_report(old self, report, now)
   claim any event in @events { event.report == report }
   claim every event in old @events { @events.has(event) }
   claim self == Notice { ..old self, events: @events }
+
+  // Only good news can make a notice count, or count sooner.
+  claim if report.outcome is :failed | :delayed {
+    every second: Int {
+      if @tells_by(second) { (old self).tells_by(second) }
+    }
+  }
 
   if @events.any(event => event.report == report) { return }
 
