@@ -3,10 +3,15 @@ import smtp
 
 // Returns a text that's equal for the spellings of one address. Mail servers change the case of
 // addresses, and next to none tell two apart by it. A domain that isn't ASCII is sent in its ASCII
-// form, so that's how a report names it.
-pub fn key(address: Str) -> Text {
+// form, so that's how a report names it. The empty address, <>, is nobody's and has no key.
+pub fn key(address: Str) -> Text? {
+  if address.is_empty() { return none }
   if address.is_ascii() { return address.lower_ascii() }
   (with_ascii_domain(address) else address).lower_ascii()
+}
+
+pub spec fn are_same(one: Str, other: Str) -> Bool {
+  key(one) is some(first) and key(other) is some(second) and first == second
 }
 
 fn with_ascii_domain(address: Str) -> Text? {
@@ -18,6 +23,7 @@ fn with_ascii_domain(address: Str) -> Text? {
 }
 
 test key {
+  ""                       => none
   "Ann@Home.test"          => "ann@home.test"
   "Ann@BÜcher.test"        => "ann@xn--bcher-kva.test"
   "ann@XN--bcher-kva.test" => "ann@xn--bcher-kva.test"

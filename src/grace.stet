@@ -32,6 +32,14 @@ pub fn Grace.new_deadline(self) -> Deadline {
   @deadline + @paused_seconds
 }
 
+// Whether the two are the same in all but their notices.
+pub spec fn Grace.has_clock_of(self, other: Grace) -> Bool {
+  @user == other.user
+    and @deadline == other.deadline
+    and @paused_from == other.paused_from
+    and @paused_seconds == other.paused_seconds
+}
+
 spec fn Grace.is_told_by(self, second: Int) -> Bool {
   any each_notice in @notices { each_notice.tells_by(second) }
 }

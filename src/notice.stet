@@ -30,7 +30,9 @@ pub data Notice {
 }
 
 pub fn Notice.is_to(self, address: Str) -> Bool {
-  addresses.key(@recipient) == addresses.key(address)
+  claim result == addresses.are_same(@recipient, address)
+
+  addresses.key(@recipient) is some(own) and addresses.key(address) == own
 }
 
 pub fn Notice.has(self, outcome: Outcome) -> Bool {

@@ -1,4 +1,3 @@
-import ./notice { Report }
 import ./warnings { Warning }
 
 fn warning(user: Str, message_id: Str, envelope_id: Text? = none) -> Warning {

@@ -36,7 +36,7 @@ fn read_rows(text: Str, now: Instant) -> List<Warning> {
     }
   }
 
-  var warnings = Map<(Text, Instant, Text, Text), Warning>()
+  var warnings = Map<(Text, Instant, Text, Text?), Warning>()
   while rows.next() {
     warning = read_warning(rows, now)
     key = (warning.user, warning.deadline, warning.message_id, addresses.key(warning.address))
