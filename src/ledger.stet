@@ -10,6 +10,16 @@ pub data Ledger { graces: List<Grace> = [] }
 
 pub Ledger is Json { is_saved = true }
 
+pub spec fn Ledger.only_adds_reports_to(self, earlier: Ledger) -> Bool {
+  @graces.size == earlier.graces.size and every at, period in earlier.graces {
+    @graces[at].has_clock_of(period)
+      and @graces[at].notices.size == period.notices.size
+      and every number, sent in period.notices {
+        @graces[at].notices[number].only_adds_reports_to(sent)
+      }
+  }
+}
+
 // A grace period that's on this run's list, by its position in the ledger.
 pub data Listed { index: Size, fallback: Text? = none }
 

@@ -94,9 +94,19 @@ fn earlier(first: Instant?, second: Instant?) -> Instant? {
   if first is some(a) and second is some(b) { min(a, b) } else { first else second }
 }
 
+pub spec fn Notice.has_report(self, report: Report) -> Bool {
+  any event in @events { event.report == report }
+}
+
+// Whether this is the earlier notice with all of its reports, and perhaps more.
+pub spec fn Notice.only_adds_reports_to(self, earlier: Notice) -> Bool {
+  self == Notice { ..earlier, events: @events }
+    and every event in earlier.events { @events.has(event) }
+}
+
 // Whether this is the earlier notice with that one report on it, and no other change.
 pub spec fn Notice.is_with_report(self, earlier: Notice, report: Report, now: Instant) -> Bool {
-  if any event in earlier.events { event.report == report } { return self == earlier }
+  if earlier.has_report(report) { return self == earlier }
 
   self == Notice { ..earlier, events: @events }
     and @events.size == earlier.events.size + 1
@@ -118,9 +128,7 @@ spec fn counts_from(report: Report, sent_at: Instant, now: Instant) -> Int {
 // Adds a report, unless an earlier run has already read it.
 pub fn Notice.add_report(edit self, report: Report, now: Instant) {
   claim @is_with_report(old self, report, now)
-  claim any event in @events { event.report == report }
-  claim every event in old @events { @events.has(event) }
-  claim self == Notice { ..old self, events: @events }
+  claim @has_report(report) and @only_adds_reports_to(old self)
 
   // Only good news can make a notice count, or count sooner.
   claim if report.outcome is :failed | :delayed {

@@ -20,8 +20,15 @@ spec fn matches(status: Status, address: Str, sent: Notice) -> Bool {
 }
 
 // A status is about a notice if it names both that mail and its recipient.
-pub spec fn is_about(status: Status, sent: Notice) -> Bool {
+spec fn is_about(status: Status, sent: Notice) -> Bool {
   any address in status.recipients { matches(status, address, sent) }
+}
+
+// Whether the status's report is on a notice that it's about.
+pub spec fn is_recorded(status: Status, book: Ledger) -> Bool {
+  any period in book.graces {
+    any sent in period.notices { is_about(status, sent) and sent.has_report(status.report) }
+  }
 }
 
 spec fn matches_any(status: Status, address: Str, book: Ledger) -> Bool {
@@ -152,6 +159,10 @@ pub fn pair(edit book: Ledger, index: Index, status: Status, now: Instant) -> Bo
         }
       }
   }
+
+  // No clock is touched, and no report is lost.
+  claim book.only_adds_reports_to(old book)
+  claim if result { is_recorded(status, book) }
 
   // A report that isn't paired changes nothing.
   claim if not result { book == old book }
