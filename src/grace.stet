@@ -23,6 +23,9 @@ pub Grace is Json
 // Until it has a warning, a pause would begin at the deadline. So if the first warning is sent
 // after that, the new deadline still isn't one that passed before the user was told.
 pub fn Grace.new(user: Str, deadline: Instant) -> Grace {
+  claim result.user == user and result.deadline == deadline and result.notices.is_empty()
+  claim result.paused_from == deadline and result.paused_seconds == 0
+
   Grace { user, deadline, paused_from: deadline }
 }
 
