@@ -43,8 +43,25 @@ pub spec fn Grace.has_clock_of(self, other: Grace) -> Bool {
     and @paused_seconds == other.paused_seconds
 }
 
-spec fn Grace.is_told_by(self, second: Int) -> Bool {
+// Whether this is the earlier grace period, with all the time that it had been given.
+pub spec fn Grace.keeps_time_of(self, earlier: Grace) -> Bool {
+  @user == earlier.user
+    and @deadline == earlier.deadline
+    and @paused_seconds >= earlier.paused_seconds
+}
+
+pub spec fn Grace.is_told_by(self, second: Int) -> Bool {
   any each_notice in @notices { each_notice.tells_by(second) }
+}
+
+pub spec fn Grace.pauses_by_first_warning(self) -> Bool {
+  every sent in @notices { sent.kind is not :warning or @paused_from <= sent.sent_at }
+}
+
+// Whether the user had a notice in every second that the clock has run since the first warning.
+pub spec fn Grace.is_up_to_date(self, now: Instant) -> Bool {
+  @pauses_by_first_warning()
+    and every second in (@paused_from + @paused_seconds)..now { @is_told_by(second) }
 }
 
 // Returns when the user was first told, or none if they haven't been.
@@ -60,19 +77,15 @@ pub fn Grace.is_paused(self) -> Bool { @told_at() is none }
 pub fn Grace.update_clock(edit self, now: Instant) {
   claim @notices == old @notices and @deadline == old @deadline and @user == old @user
 
+  claim @is_up_to_date(now)
+
   // The pause lasts exactly until the user was told, unless an earlier run gave them more.
   claim @paused_seconds == max(old @paused_seconds, (@told_at() else now) - @paused_from)
 
   // It begins with the first warning, or else where it began before.
-  claim every sent in @notices {
-    if sent.kind is :warning { @paused_from <= sent.sent_at }
-  }
-
   claim @paused_from <= old @paused_from
-  claim @paused_from == old @paused_from or any sent in @notices { @paused_from == sent.sent_at }
-
-  // In every second since then that the clock has run, the user had a notice.
-  claim every second in (@paused_from + @paused_seconds)..now { @is_told_by(second) }
+  claim @paused_from == old @paused_from
+    or any sent in @notices { sent.kind is :warning and @paused_from == sent.sent_at }
 
   // Nobody's deadline passes before they've been told of it.
   claim if old @paused_from <= @deadline and @new_deadline() < now { @is_told_by(@new_deadline()) }

@@ -287,6 +287,29 @@ fn put_warning(edit notices: List<Notice>, warning: Warning) {
   }
 }
 
+// Whether the two have the same grace periods and notices, and no pause here is shorter.
+pub spec fn Ledger.only_adds_time_to(self, earlier: Ledger) -> Bool {
+  @graces.size == earlier.graces.size and every at, period in earlier.graces {
+    @graces[at].keeps_time_of(period) and @graces[at].notices == period.notices
+  }
+}
+
+pub spec fn Ledger.is_up_to_date(self, listed: [Listed], now: Instant) -> Bool {
+  every entry in listed {
+    entry.index < @graces.size and @graces[entry.index].is_up_to_date(now)
+  }
+}
+
+pub fn Ledger.update_clocks(edit self, listed: [Listed], now: Instant) {
+  claim @only_adds_time_to(old self) and @is_up_to_date(listed, now)
+
+  for done, entry in listed {
+    invariant @only_adds_time_to(old self) and @is_up_to_date(listed[..done], now)
+
+    @graces[entry.index].update_clock(now)
+  }
+}
+
 pub fn Ledger.encode(self) -> Text { json.pretty(json.encode(self)) + "\n" }
 
 pub fn decode(saved: [u8]) -> Ledger { json.decode_saved<Ledger>(saved) }

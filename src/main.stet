@@ -52,7 +52,7 @@ fn run(options: Options, sender: smtp.Address) -> (Text, Bool) {
   now = instant.now()
   listed = book.set_warnings(warnings.parse(list, now))
   strays = mailbox.read_reports(options.mailbox.path(), edit book, now)
-  for entry in listed { book.graces[entry.index].update_clock(now) }
+  book.update_clocks(listed, now)
 
   obstacles = sending.notify_paused(edit book, listed, relay, sender, folder, now)
   state.save(folder, book)

@@ -8,6 +8,7 @@ import ./fallback
 import ./grace { Grace }
 import ./instant { Instant }
 import ./ledger { Ledger, Listed }
+import ./notice { Notice }
 import ./state
 
 // Saving a large ledger after every notice would take longer than sending them. A crash only
@@ -32,7 +33,72 @@ pub fn relay_from_settings() -> mail.Relay {
 // A notice that's waiting to be sent. Its record is the last of that grace period's notices.
 data Outgoing { index: Size, message: smtp.Mail }
 
-// The clocks have to be up to date. Returns the obstacles by their users' positions in the ledger,
+// Whether the grace period has one more notice, a fallback one, and its pause has only grown.
+spec fn adds_notice(period: Grace, earlier: Grace) -> Bool {
+  period.keeps_time_of(earlier)
+    and period.paused_from == earlier.paused_from
+    and period.notices.size == earlier.notices.size + 1
+    and period.notices[..earlier.notices.size] == earlier.notices
+    and period.notices[earlier.notices.size].kind is :fallback
+    and period.notices[earlier.notices.size].events.is_empty()
+}
+
+pub spec fn only_adds_notices(book: Ledger, earlier: Ledger) -> Bool {
+  book.graces.size == earlier.graces.size and every at, period in earlier.graces {
+    book.graces[at] == period or adds_notice(book.graces[at], period)
+  }
+}
+
+// Whether the new notice hasn't been accepted, and the clock is as it was.
+spec fn is_waiting(period: Grace, earlier: Grace) -> Bool {
+  adds_notice(period, earlier)
+    and period.notices[earlier.notices.size].accepted_at is none
+    and period.paused_seconds == earlier.paused_seconds
+}
+
+// Whether the new notice has been accepted, and the pause lasted until then.
+spec fn is_resumed(period: Grace, earlier: Grace) -> Bool {
+  adds_notice(period, earlier)
+    and period.notices[earlier.notices.size].accepted_at is some(at)
+    and period.paused_seconds == max(earlier.paused_seconds, at - earlier.paused_from)
+}
+
+// What a try leaves of a paused grace period. A notice that never went out leaves nothing.
+spec fn is_after_try(period: Grace, earlier: Grace, obstacle: Obstacle?) -> Bool {
+  match obstacle {
+    none => is_resumed(period, earlier)
+    some(:no_answer) => is_waiting(period, earlier)
+    some(:unusable(_) | :not_accepted(_) | :relay_fault(_)) => period == earlier
+  }
+}
+
+spec fn is_due(at: Int, listed: [Listed], book: Ledger) -> Bool {
+  (any entry in listed { entry.index == at })
+    and 0 <= at < book.graces.size
+    and book.graces[at].told_at() is none
+}
+
+spec fn ends_with_record_of(period: Grace, message: smtp.Mail) -> Bool {
+  period.notices.size > 0
+    and fallback.is_record_of(period.notices[period.notices.size - 1], message)
+}
+
+spec fn is_queued(outgoing: Outgoing, book: Ledger, earlier: Ledger) -> Bool {
+  outgoing.index < book.graces.size
+    and outgoing.index < earlier.graces.size
+    and is_waiting(book.graces[outgoing.index], earlier.graces[outgoing.index])
+    and ends_with_record_of(book.graces[outgoing.index], outgoing.message)
+}
+
+spec fn is_addressed(outgoing: Outgoing, listed: [Listed]) -> Bool {
+  any entry in listed {
+    entry.index == outgoing.index
+      and entry.fallback is some(address)
+      and fallback.is_only_to(outgoing.message, address)
+  }
+}
+
+// Returns the obstacles by their users' positions in the ledger,
 // which the caller then has to save.
 pub fn notify_paused(
   edit book: Ledger,
@@ -42,12 +108,60 @@ pub fn notify_paused(
   folder: Path,
   now: Instant,
 ) -> Map<Size, Obstacle> {
+  proved require book.has_each_once(listed), book.is_up_to_date(listed, now)
+
+  claim only_adds_notices(book, old book)
+  claim before state.save(_, saved) { only_adds_notices(saved, old book) }
+
+  // Each listed user who's paused is resumed or has an obstacle, and nobody else is touched.
+  claim if succeeds {
+    every at, period in (old book).graces {
+      if is_due(at, listed, old book) {
+        is_after_try(book.graces[at], period, result.get(at))
+      } else {
+        book.graces[at] == period and not result.has(at)
+      }
+    }
+  }
+
   // The pauses and the notices' ids are saved first. So even after a crash, the deadline in a
   // notice is kept, and its bounce can be paired.
-  claim before mail.Session.send { state.save returned _ }
+  claim before mail.Session.send(_, message) {
+    last state.save(_, saved) returned _
+      and any period in saved.graces { ends_with_record_of(period, message) }
+  }
+
+  // A notice only goes to the fallback address of a user who's paused.
+  claim before mail.Session.send(_, message) {
+    any entry in listed {
+      is_due(entry.index, listed, old book)
+        and entry.fallback is some(address)
+        and fallback.is_only_to(message, address)
+    }
+  }
 
   var obstacles = Map<Size, Obstacle>(), queue = List<Outgoing>()
-  for entry in listed {
+  for done, entry in listed {
+    invariant only_adds_notices(book, old book)
+    invariant every outgoing in queue { is_addressed(outgoing, listed) }
+    invariant every at, outgoing in queue {
+      is_queued(outgoing, book, old book)
+        and is_due(outgoing.index, listed[..done], old book)
+        and not obstacles.has(outgoing.index)
+        and every before in 0..at { queue[before].index != outgoing.index }
+    }
+
+    invariant every at, period in (old book).graces {
+      if every outgoing in queue { outgoing.index != at } {
+        book.graces[at] == period
+          and if is_due(at, listed[..done], old book) {
+            obstacles.get(at) is some(:unusable(_))
+          } else {
+            not obstacles.has(at)
+          }
+      }
+    }
+
     edit period = book.graces[entry.index]
     if not period.is_paused() { continue }
     to = fallback.choose_address(period, entry.fallback) catch e {
@@ -66,8 +180,30 @@ pub fn notify_paused(
 
   var session = mail.new_session(relay, mail.Options {}), saved_at = Clock.monotonic()
   var fault: Obstacle? = none
-  for outgoing in queue {
+  for done, outgoing in queue {
+    invariant only_adds_notices(book, old book)
+    invariant last state.save(_, saved) returned _
+      and every at in done..queue.size { is_queued(queue[at], saved, old book) }
+    invariant fault is none | some(:relay_fault(_))
+    invariant every at in done..queue.size {
+      is_queued(queue[at], book, old book) and not obstacles.has(queue[at].index)
+    }
+
+    invariant every at, period in (old book).graces {
+      if every later in done..queue.size { queue[later].index != at } {
+        if is_due(at, listed, old book) {
+          is_after_try(book.graces[at], period, obstacles.get(at))
+        } else {
+          book.graces[at] == period and not obstacles.has(at)
+        }
+      }
+    }
+
     edit period = book.graces[outgoing.index]
+
+    spec earlier = (old book).graces[outgoing.index]
+    prove is_waiting(period, earlier) and earlier.told_at() is none and earlier.is_up_to_date(now)
+    proof waiting_changes_nothing(period, earlier, now)
 
     // Once the relay itself has failed, we don't wait for it again for every other user.
     if (fault else send_notice(edit session, edit period, outgoing.message)) is some(obstacle) {
@@ -75,6 +211,13 @@ pub fn notify_paused(
       if obstacle is not :no_answer { _ = period.notices.pop() }  // It was certainly never sent.
       obstacles[outgoing.index] = obstacle
     }
+
+    prove period.user == earlier.user
+      and period.deadline == earlier.deadline
+      and period.paused_from == earlier.paused_from
+    prove period.notices[..earlier.notices.size] == earlier.notices
+    prove is_after_try(period, earlier, obstacles.get(outgoing.index))
+    prove period == earlier or adds_notice(period, earlier)
 
     if Clock.monotonic() - saved_at >= time_between_saves {
       state.save(folder, book)
@@ -86,10 +229,41 @@ pub fn notify_paused(
   obstacles
 }
 
+proof fn waiting_changes_nothing(period: Grace, earlier: Grace, now: Instant) {
+  require is_waiting(period, earlier), earlier.told_at() is none, earlier.is_up_to_date(now)
+  claim period.told_at() is none and period.pauses_by_first_warning()
+}
+
 // Returns none if the relay accepted the notice, which ends the pause.
 fn send_notice(edit session: mail.Session, edit period: Grace, message: smtp.Mail) -> Obstacle? {
   require not period.notices.is_empty()
+  spec final = (old period.notices).size - 1
+  proved require fallback.is_draft(period.notices[period.notices.size - 1])
+  proved require fallback.is_record_of(period.notices[period.notices.size - 1], message)
+
+  claim before mail.Session.send(_, sent) { sent == message and mail.Session.send never called }
+  claim (result is none) == (last mail.Session.send returned :accepted(_))
+  claim (result is some(:no_answer)) == (last mail.Session.send returned :outcome_unknown(_))
   claim period == old period or last mail.Session.send returned :accepted(_)
+
+  // This mail's record alone is marked, with the time after the relay's answer.
+  claim before instant.now { mail.Session.send returned :accepted(_) }
+  claim if result is none {
+    last instant.now returned now
+      and period.notices
+        == (old period.notices)[..final]
+          + [Notice { ..(old period.notices)[final], accepted_at: now }]
+  }
+
+  claim period.user == old period.user and period.deadline == old period.deadline
+  claim if (old period).pauses_by_first_warning() { period.paused_from == old period.paused_from }
+
+  // The pause of a user who had no other notice ends at that time.
+  claim if result is none and (old period).told_at() is none {
+    last instant.now returned now
+      and period.told_at() == now
+      and period.paused_seconds == max(old period.paused_seconds, now - period.paused_from)
+  }
 
   match session.send(message) {
     :accepted(_) => {
