@@ -21,6 +21,22 @@ pub spec fn Ledger.only_adds_reports_to(self, earlier: Ledger) -> Bool {
   }
 }
 
+// Whether this ledger has all the time that the earlier one gave, and all of its reports.
+pub spec fn Ledger.keeps(self, earlier: Ledger) -> Bool {
+  @graces.size >= earlier.graces.size and every at, period in earlier.graces {
+    @graces[at].keeps_time_of(period)
+      and @graces[at].notices.size >= period.notices.size
+      and every number, sent in period.notices {
+        every event in sent.events { @graces[at].notices[number].events.has(event) }
+      }
+  }
+}
+
+// Whether this warning counts in a grace period whose clock is up to date.
+pub spec fn Ledger.covers(self, warning: Warning, now: Instant) -> Bool {
+  any period in @graces { has_warning(period, warning) and period.is_up_to_date(now) }
+}
+
 // A grace period that's on this run's list, by its position in the ledger.
 pub data Listed { index: Size, fallback: Text? = none }
 

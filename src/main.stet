@@ -25,6 +25,9 @@ claim before mail.relay_plain {
 claim never uses mail.any_relay
 claim never uses mail.log_relay
 
+// The ledger is only ever written by `state.save`.
+claim never uses files except [files.read, state.lock, state.save]
+
 // Pauses the grace clock of each user who was never told of their quota deadline, and mails their
 // fallback address through the relay that SMTP names, as HOST:PORT.
 data Options {
@@ -43,6 +46,26 @@ Options is cli.Cli {
 
 // Returns the summary, and whether anyone is still paused.
 fn run(options: Options, sender: smtp.Address) -> (Text, Bool) {
+  // No save loses time that a user had been given, or a report that had been read.
+  claim before state.save(_, saved) { last state.load returned loaded and saved.keeps(loaded) }
+
+  claim before state.save(_, saved) {
+    any mailbox.read_reports(_, read, _) returned _ { saved.keeps(read) }
+  }
+
+  // In every save, each listed user's clock is up to date.
+  claim before state.save(_, saved) {
+    last warnings.parse(_, now) returned listed
+      and every warning in listed { saved.covers(warning, now) }
+  }
+
+  // What's printed has been saved.
+  claim before summary.write(printed, _, _, _) {
+    last state.save(_, saved) returned _ and saved == printed
+  }
+
+  claim if succeeds { last summary.write returned output and output == result.0 }
+
   relay = sending.relay_from_settings()
   folder = options.state.path()
   _lock = state.lock(folder)
@@ -50,10 +73,12 @@ fn run(options: Options, sender: smtp.Address) -> (Text, Bool) {
 
   list = io.read_text(options.warnings.path())
   now = instant.now()
-  listed = book.set_warnings(warnings.parse(list, now))
+  sent = warnings.parse(list, now)
+  listed = book.set_warnings(sent)
   strays = mailbox.read_reports(options.mailbox.path(), edit book, now)
   book.update_clocks(listed, now)
 
+  proof sending.warnings_stay_covered(book, sent, now)
   obstacles = sending.notify_paused(edit book, listed, relay, sender, folder, now)
   state.save(folder, book)
 

@@ -10,6 +10,7 @@ import ./instant { Instant }
 import ./ledger { Ledger, Listed }
 import ./notice { Notice }
 import ./state
+import ./warnings { Warning }
 
 // Saving a large ledger after every notice would take longer than sending them. A crash only
 // forgets that the latest ones were accepted, so their users stay paused and get another.
@@ -227,6 +228,28 @@ pub fn notify_paused(
 
   session.close()
   obstacles
+}
+
+pub proof fn warnings_stay_covered(earlier: Ledger, listed: [Warning], now: Instant) {
+  require every warning in listed { earlier.covers(warning, now) }
+  claim every book: Ledger {
+    if only_adds_notices(book, earlier) {
+      every warning in listed { book.covers(warning, now) }
+    }
+  } by {
+    clocks_stay_up_to_date(book, earlier, listed, now)
+  }
+}
+
+proof fn clocks_stay_up_to_date(book: Ledger, earlier: Ledger, listed: [Warning], now: Instant) {
+  require only_adds_notices(book, earlier)
+  claim every warning in listed {
+    if earlier.covers(warning, now) { book.covers(warning, now) }
+  }
+
+  prove every at, period in earlier.graces {
+    if period.is_up_to_date(now) { book.graces[at].is_up_to_date(now) }
+  }
 }
 
 proof fn waiting_changes_nothing(period: Grace, earlier: Grace, now: Instant) {
