@@ -6,16 +6,16 @@ import server/scenarios {
   write_file,
 }
 
-const command = "mbox warnings.csv --state state --from storage@work.test"
-const header = "user,address,fallback,message_id,sent_at,deadline,accepted\n"
+pub const command = "mbox warnings.csv --state state --from storage@work.test"
+pub const header = "user,address,fallback,message_id,sent_at,deadline,accepted\n"
 
 // The mail that has reached the relay.
-fn sent() -> List<OutgoingCall> { Checkpoint {}.outgoing_calls("MAIL") }
+pub fn sent() -> List<OutgoingCall> { Checkpoint {}.outgoing_calls("MAIL") }
 
 fn recipients() -> List<Text> { sent().map(call => call.header("to")) }
 
 // Sets the clock to a little after this time on 4 January 2027, when the warnings were sent.
-fn set_time(time_of_day: Str) {
+pub fn set_time(time_of_day: Str) {
   target = instant.parse("2027-01-04T{time_of_day}Z") else panic("that's a time")
   move_clock(Duration.from_ms(target * 1000 + 100 - checkpoint().at))
 }
@@ -26,7 +26,7 @@ fn row(user: Str, accepted: Str = "no") -> Text {
     + "2027-01-04T09:00:00Z,2027-01-11T09:00:00Z,{accepted}\n"
 }
 
-fn report(message_id: Str, address: Str, action: Str, status: Str, time_of_day: Str) -> Text {
+pub fn report(message_id: Str, address: Str, action: Str, status: Str, time_of_day: Str) -> Text {
   """
     From MAILER-DAEMON Mon Jan  4 {time_of_day} 2027
     Date: 4 Jan 2027 {time_of_day} +0000
@@ -62,7 +62,7 @@ fn on_notice(call: OutgoingCall, action: Str, status: Str, time_of_day: Str) -> 
 }
 
 // Runs a scene that begins at 10:00.
-fn with_files(rows: [Text], reports: [Text], scene: fn()) {
+pub fn with_files(rows: [Text], reports: [Text], scene: fn()) {
   scenarios.run(main, autostart: false, settings: ["SMTP={mail_relay_address("smtp")}"], () => {
     write_file("warnings.csv", header + rows.join(""))
     write_file("mbox", reports.join(""))
@@ -397,7 +397,7 @@ test "a damaged ledger is refused" with scenarios {
 }
 
 // The rest of a line that begins with this label.
-fn after_label(text: Str, label: Str) -> Text {
+pub fn after_label(text: Str, label: Str) -> Text {
   (text.cut_text(label).1 else panic("the text has that label")).cut('\n').0
 }
 
@@ -433,11 +433,11 @@ test "runs at the same time send each user one notice" with scenarios {
   })
 }
 
-table News  | status: Str {
-  failed    | "5.1.1"
-  delayed   | "4.4.1"
-  relayed   | "2.0.0"
-  delivered | "2.0.0"
+pub table News | status: Str {
+  failed       | "5.1.1"
+  delayed      | "4.4.1"
+  relayed      | "2.0.0"
+  delivered    | "2.0.0"
 }
 
 type Minute = Int where 0 <= it <= 59
