@@ -56,7 +56,13 @@ test "each recipient has a status, and a bad one doesn't hide the others" {
 }
 
 test "a report with no recipients, or with two that run together, is a problem" {
-  expect read_message(report(each("", failure + failure))) == Reading { problem: :bad_recipient }
+  fields = each(
+    "",
+    failure + failure,
+    "Final-Recipient: rfc822; bob@x\n{failure}",
+    "Action: delayed\n{failure}",
+  )
+  expect read_message(report(fields)) == Reading { problem: :bad_recipient }
 }
 
 test "the last attempt dates a report, or else its Date field" {

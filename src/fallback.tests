@@ -30,6 +30,7 @@ test "the notice gives both deadlines, and has the id that its reports will name
   var written = ""
   message.write(Moment.epoch(), "boundary", edit written)
   expect written.contains("Message-ID: <id@work.test>\r\n")
+  expect written.contains("Auto-Submitted: auto-generated\r\n")
   expect written.contains("Old deadline: 1970-01-02T00:00:00Z\r\n")
   expect written.contains("New deadline: 1970-01-02T00:01:00Z at the earliest\r\n")
 }

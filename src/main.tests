@@ -115,6 +115,20 @@ test "it prints who was paused, for how long and why" with scenarios {
   })
 }
 
+test "it gives a warning's latest news, and leaves out one that's off the list" with scenarios {
+  reminder = row("ann").replace("ann@warn", "reminder@warn").replace("ann@work", "old@work")
+  delays = [
+    on_warning("ann", "delayed", "4.4.1", "09:10:00"),
+    on_warning("ann", "delayed", "4.2.2", "09:20:00"),
+  ]
+  with_files([row("ann"), reminder], delays, () => {
+    expect run_command(command).stdout.contains("warning to old@work.test has no confirmation")
+    write_file("warnings.csv", header + row("ann"))
+    expect run_command(command).stdout.lines().filter(line => line.contains("warning to"))
+      == ["  warning to ann@work.test is delayed: 4.2.2"]
+  })
+}
+
 test "a later run neither mails a resumed user nor moves their deadline" with scenarios {
   with_files([row("ann")], [], () => {
     first = run_command(command)

@@ -22,6 +22,10 @@ test "a row is a warning, and a repeated row is the same one" {
   expect parse("{header}\nann,ann@x,,w@x,{times}\nann, ann@x , ,<w@x>,{times}\n", 1000) == [ann]
 }
 
+test "a warning may have been sent this very second" {
+  expect parse("{header}\nann,ann@x,,w@x,{times}\n", ann.sent_at) == [ann]
+}
+
 test "columns are found by name, and others are ignored" {
   text = "\u{feff}Accepted, envelope_id,disk,{header}\r\nYes,e1,/home,ann,ann@x,a@y,w@x,{times}\r\n"
   expect parse(text, 1000)
