@@ -171,7 +171,6 @@ pub fn Ledger.set_warnings(edit self, listed_warnings: [Warning]) -> List<Listed
       indexes.has(((old @graces)[at].user, (old @graces)[at].deadline))
     }
 
-    invariant @graces.size == (old @graces).size
     invariant every at in 0..index {
       @graces[at].has_clock_of((old @graces)[at])
         and has_same_reports(@graces[at].notices, (old @graces)[at].notices)
@@ -319,11 +318,7 @@ pub spec fn Ledger.is_up_to_date(self, listed: [Listed], now: Instant) -> Bool {
 pub fn Ledger.update_clocks(edit self, listed: [Listed], now: Instant) {
   claim @only_adds_time_to(old self) and @is_up_to_date(listed, now)
 
-  for done, entry in listed {
-    invariant @only_adds_time_to(old self) and @is_up_to_date(listed[..done], now)
-
-    @graces[entry.index].update_clock(now)
-  }
+  for entry in listed { @graces[entry.index].update_clock(now) }
 }
 
 pub fn Ledger.encode(self) -> Text { json.pretty(json.encode(self)) + "\n" }

@@ -113,10 +113,6 @@ fn Index.find(self, status: Status, book: Ledger) -> List<Place> {
     mails = Set.of(places.map(place => book.graces[place.grace].notices[place.notice].message_id))
 
     prove every place in places {
-      notice_at(book, place) is some(sent) and mails.has(sent.message_id)
-    }
-
-    prove every place in places {
       notice_at(book, place) is some(sent)
         and (mails.size == 1) == are_all_of(sent.message_id, places, book)
     }

@@ -86,10 +86,6 @@ proof fn lookup_is_exact(
       }
     }
   }
-
-  if index.places.get(key) is some(found) {
-    prove notice_at(book, found[0]) is some(sent) and matches(status, address, sent)
-  }
 }
 
 proof fn only_mail_is_listed(
@@ -101,10 +97,6 @@ proof fn only_mail_is_listed(
 ) {
   require are_the_matches(places, status, address, book)
   claim matches_only(status, address, message_id, book) == are_all_of(message_id, places, book)
-
-  prove every place in places {
-    notice_at(book, place) is some(sent) and matches(status, address, sent)
-  }
 
   prove every grace, period in book.graces {
     every number, sent in period.notices {

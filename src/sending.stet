@@ -213,13 +213,6 @@ pub fn notify_paused(
       obstacles[outgoing.index] = obstacle
     }
 
-    prove period.user == earlier.user
-      and period.deadline == earlier.deadline
-      and period.paused_from == earlier.paused_from
-    prove period.notices[..earlier.notices.size] == earlier.notices
-    prove is_after_try(period, earlier, obstacles.get(outgoing.index))
-    prove period == earlier or adds_notice(period, earlier)
-
     if Clock.monotonic() - saved_at >= time_between_saves {
       state.save(folder, book)
       saved_at = Clock.monotonic()
@@ -236,19 +229,6 @@ pub proof fn warnings_stay_covered(earlier: Ledger, listed: [Warning], now: Inst
     if only_adds_notices(book, earlier) {
       every warning in listed { book.covers(warning, now) }
     }
-  } by {
-    clocks_stay_up_to_date(book, earlier, listed, now)
-  }
-}
-
-proof fn clocks_stay_up_to_date(book: Ledger, earlier: Ledger, listed: [Warning], now: Instant) {
-  require only_adds_notices(book, earlier)
-  claim every warning in listed {
-    if earlier.covers(warning, now) { book.covers(warning, now) }
-  }
-
-  prove every at, period in earlier.graces {
-    if period.is_up_to_date(now) { book.graces[at].is_up_to_date(now) }
   }
 }
 
