@@ -315,8 +315,19 @@ pub spec fn Ledger.is_up_to_date(self, listed: [Listed], now: Instant) -> Bool {
   }
 }
 
+spec fn is_exact(period: Grace, earlier: Grace, now: Instant) -> Bool {
+  period.paused_seconds
+    == max(earlier.paused_seconds, (period.told_at() else now) - period.paused_from)
+}
+
 pub fn Ledger.update_clocks(edit self, listed: [Listed], now: Instant) {
   claim @only_adds_time_to(old self) and @is_up_to_date(listed, now)
+
+  // A listed user gets no more than the time that they weren't told, and nobody else gets any.
+  claim every at, period in old @graces {
+    @graces[at] == period
+      or ((any entry in listed { entry.index == at }) and is_exact(@graces[at], period, now))
+  }
 
   for entry in listed { @graces[entry.index].update_clock(now) }
 }

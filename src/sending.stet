@@ -84,6 +84,10 @@ spec fn ends_with_record_of(period: Grace, message: smtp.Mail) -> Bool {
     and fallback.is_record_of(period.notices[period.notices.size - 1], message)
 }
 
+spec fn was_accepted(period: Grace) -> Bool {
+  any mail.Session.send(_, message) returned :accepted(_) { ends_with_record_of(period, message) }
+}
+
 spec fn is_queued(outgoing: Outgoing, book: Ledger, earlier: Ledger) -> Bool {
   outgoing.index < book.graces.size
     and outgoing.index < earlier.graces.size
@@ -121,6 +125,15 @@ pub fn notify_paused(
         is_after_try(book.graces[at], period, result.get(at))
       } else {
         book.graces[at] == period and not result.has(at)
+      }
+    }
+  }
+
+  // A user is only resumed if the relay accepted their own notice.
+  claim if succeeds {
+    every entry in listed {
+      if is_due(entry.index, listed, old book) and not result.has(entry.index) {
+        was_accepted(book.graces[entry.index])
       }
     }
   }
@@ -185,6 +198,13 @@ pub fn notify_paused(
     invariant only_adds_notices(book, old book)
     invariant last state.save(_, saved) returned _
       and every at in done..queue.size { is_queued(queue[at], saved, old book) }
+    invariant every entry in listed {
+      if is_due(entry.index, listed, old book) and not obstacles.has(entry.index) {
+        was_accepted(book.graces[entry.index])
+          or any later in done..queue.size { queue[later].index == entry.index }
+      }
+    }
+
     invariant fault is none | some(:relay_fault(_))
     invariant every at in done..queue.size {
       is_queued(queue[at], book, old book) and not obstacles.has(queue[at].index)
@@ -247,7 +267,7 @@ fn send_notice(edit session: mail.Session, edit period: Grace, message: smtp.Mai
   claim before mail.Session.send(_, sent) { sent == message and mail.Session.send never called }
   claim (result is none) == (last mail.Session.send returned :accepted(_))
   claim (result is some(:no_answer)) == (last mail.Session.send returned :outcome_unknown(_))
-  claim period == old period or last mail.Session.send returned :accepted(_)
+  claim if result is none { was_accepted(period) } else { period == old period }
 
   // This mail's record alone is marked, with the time after the relay's answer.
   claim before instant.now { mail.Session.send returned :accepted(_) }
