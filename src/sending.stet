@@ -1,4 +1,6 @@
 // Mails each paused user's fallback address, and records which notices were accepted.
+part sending_claims
+
 import net
 import settings
 import smtp
@@ -34,77 +36,7 @@ pub fn relay_from_settings() -> mail.Relay {
 // A notice that's waiting to be sent. Its record is the last of that grace period's notices.
 data Outgoing { index: Size, message: smtp.Mail }
 
-// Whether the grace period has one more notice, a fallback one, and its pause has only grown.
-spec fn adds_notice(period: Grace, earlier: Grace) -> Bool {
-  period.keeps_time_of(earlier)
-    and period.paused_from == earlier.paused_from
-    and period.notices.size == earlier.notices.size + 1
-    and period.notices[..earlier.notices.size] == earlier.notices
-    and period.notices[earlier.notices.size].kind is :fallback
-    and period.notices[earlier.notices.size].events.is_empty()
-}
-
-pub spec fn only_adds_notices(book: Ledger, earlier: Ledger) -> Bool {
-  book.graces.size == earlier.graces.size and every at, period in earlier.graces {
-    book.graces[at] == period or adds_notice(book.graces[at], period)
-  }
-}
-
-// Whether the new notice hasn't been accepted, and the clock is as it was.
-spec fn is_waiting(period: Grace, earlier: Grace) -> Bool {
-  adds_notice(period, earlier)
-    and period.notices[earlier.notices.size].accepted_at is none
-    and period.paused_seconds == earlier.paused_seconds
-}
-
-// Whether the new notice has been accepted, and the pause lasted until then.
-spec fn is_resumed(period: Grace, earlier: Grace) -> Bool {
-  adds_notice(period, earlier)
-    and period.notices[earlier.notices.size].accepted_at is some(at)
-    and period.paused_seconds == max(earlier.paused_seconds, at - earlier.paused_from)
-}
-
-// What a try leaves of a paused grace period. A notice that never went out leaves nothing.
-spec fn is_after_try(period: Grace, earlier: Grace, obstacle: Obstacle?) -> Bool {
-  match obstacle {
-    none => is_resumed(period, earlier)
-    some(:no_answer) => is_waiting(period, earlier)
-    some(:unusable(_) | :not_accepted(_) | :relay_fault(_)) => period == earlier
-  }
-}
-
-spec fn is_due(at: Int, listed: [Listed], book: Ledger) -> Bool {
-  (any entry in listed { entry.index == at })
-    and 0 <= at < book.graces.size
-    and book.graces[at].told_at() is none
-}
-
-spec fn ends_with_record_of(period: Grace, message: smtp.Mail) -> Bool {
-  period.notices.size > 0
-    and fallback.is_record_of(period.notices[period.notices.size - 1], message)
-}
-
-spec fn was_accepted(period: Grace) -> Bool {
-  any mail.Session.send(_, message) returned :accepted(_) { ends_with_record_of(period, message) }
-}
-
-spec fn is_queued(outgoing: Outgoing, book: Ledger, earlier: Ledger) -> Bool {
-  outgoing.index < book.graces.size
-    and outgoing.index < earlier.graces.size
-    and is_waiting(book.graces[outgoing.index], earlier.graces[outgoing.index])
-    and ends_with_record_of(book.graces[outgoing.index], outgoing.message)
-}
-
-spec fn is_addressed(outgoing: Outgoing, listed: [Listed]) -> Bool {
-  any entry in listed {
-    entry.index == outgoing.index
-      and entry.fallback is some(address)
-      and fallback.is_only_to(outgoing.message, address)
-  }
-}
-
-// Returns the obstacles by their users' positions in the ledger,
-// which the caller then has to save.
+// Returns the obstacles by their users' positions in the ledger, which the caller then has to save.
 pub fn notify_paused(
   edit book: Ledger,
   listed: [Listed],
@@ -158,23 +90,7 @@ pub fn notify_paused(
   for done, entry in listed {
     invariant only_adds_notices(book, old book)
     invariant every outgoing in queue { is_addressed(outgoing, listed) }
-    invariant every at, outgoing in queue {
-      is_queued(outgoing, book, old book)
-        and is_due(outgoing.index, listed[..done], old book)
-        and not obstacles.has(outgoing.index)
-        and every before in 0..at { queue[before].index != outgoing.index }
-    }
-
-    invariant every at, period in (old book).graces {
-      if every outgoing in queue { outgoing.index != at } {
-        book.graces[at] == period
-          and if is_due(at, listed[..done], old book) {
-            obstacles.get(at) is some(:unusable(_))
-          } else {
-            not obstacles.has(at)
-          }
-      }
-    }
+    invariant is_queue_for(listed[..done], queue, obstacles, book, old book)
 
     edit period = book.graces[entry.index]
     if not period.is_paused() { continue }
@@ -206,19 +122,7 @@ pub fn notify_paused(
     }
 
     invariant fault is none | some(:relay_fault(_))
-    invariant every at in done..queue.size {
-      is_queued(queue[at], book, old book) and not obstacles.has(queue[at].index)
-    }
-
-    invariant every at, period in (old book).graces {
-      if every later in done..queue.size { queue[later].index != at } {
-        if is_due(at, listed, old book) {
-          is_after_try(book.graces[at], period, obstacles.get(at))
-        } else {
-          book.graces[at] == period and not obstacles.has(at)
-        }
-      }
-    }
+    invariant is_sent_up_to(done, queue, listed, obstacles, book, old book)
 
     edit period = book.graces[outgoing.index]
 
@@ -233,6 +137,9 @@ pub fn notify_paused(
       obstacles[outgoing.index] = obstacle
     }
 
+    // The search finds this by itself, but only slowly.
+    prove period == earlier or adds_notice(period, earlier)
+
     if Clock.monotonic() - saved_at >= time_between_saves {
       state.save(folder, book)
       saved_at = Clock.monotonic()
@@ -241,20 +148,6 @@ pub fn notify_paused(
 
   session.close()
   obstacles
-}
-
-pub proof fn warnings_stay_covered(earlier: Ledger, listed: [Warning], now: Instant) {
-  require every warning in listed { earlier.covers(warning, now) }
-  claim every book: Ledger {
-    if only_adds_notices(book, earlier) {
-      every warning in listed { book.covers(warning, now) }
-    }
-  }
-}
-
-proof fn waiting_changes_nothing(period: Grace, earlier: Grace, now: Instant) {
-  require is_waiting(period, earlier), earlier.told_at() is none, earlier.is_up_to_date(now)
-  claim period.told_at() is none and period.pauses_by_first_warning()
 }
 
 // Returns none if the relay accepted the notice, which ends the pause.
