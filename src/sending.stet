@@ -47,6 +47,7 @@ pub fn notify_paused(
 ) -> Map<Size, Obstacle> {
   proved require book.has_each_once(listed), book.is_up_to_date(listed, now)
 
+  // Neither the result nor a save along the way loses any time, notice or report.
   claim only_adds_notices(book, old book)
   claim before state.save(_, saved) { only_adds_notices(saved, old book) }
 
@@ -130,6 +131,9 @@ pub fn notify_paused(
     prove is_waiting(period, earlier) and earlier.told_at() is none and earlier.is_up_to_date(now)
     proof waiting_changes_nothing(period, earlier, now)
 
+    // The search finds this by itself, but only slowly.
+    prove is_queued(queue[done], book, old book) and ends_with_record_of(period, outgoing.message)
+
     // Once the relay itself has failed, we don't wait for it again for every other user.
     if (fault else send_notice(edit session, edit period, outgoing.message)) is some(obstacle) {
       if obstacle is :relay_fault(_) { fault = obstacle }
@@ -137,7 +141,7 @@ pub fn notify_paused(
       obstacles[outgoing.index] = obstacle
     }
 
-    // The search finds this by itself, but only slowly.
+    // This too only saves the search time.
     prove period == earlier or adds_notice(period, earlier)
 
     if Clock.monotonic() - saved_at >= time_between_saves {
