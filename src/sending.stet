@@ -150,6 +150,15 @@ pub fn notify_paused(
     }
   }
 
+  // Nothing is left in the queue, so every user has been dealt with.
+  prove every at, period in (old book).graces {
+    if is_due(at, listed, old book) {
+      is_after_try(book.graces[at], period, obstacles.get(at))
+    } else {
+      book.graces[at] == period and not obstacles.has(at)
+    }
+  }
+
   session.close()
   obstacles
 }
