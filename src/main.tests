@@ -140,6 +140,24 @@ test "a later run neither mails a resumed user nor moves their deadline" with sc
   })
 }
 
+test "correcting a sent_at that was too early pauses nobody" with scenarios {
+  with_files([row("ann", "yes").replace("2027-01-04", "2026-01-04")], [], () => {
+    expect run_command(command).stdout == "0 still paused, 0 resumed, 1 never paused\n"
+    write_file("warnings.csv", header + row("ann", "yes"))
+    expect run_command(command).stdout == "0 still paused, 0 resumed, 1 never paused\n"
+  })
+}
+
+test "correcting a sent_at that was too late leaves a delivery at its own time" with scenarios {
+  delivery = on_warning("ann", "delivered", "2.0.0", "09:00:05")
+  with_files([row("ann").replace("04T09:00", "04T09:50")], [delivery], () => {
+    expect run_command(command).stdout == "0 still paused, 0 resumed, 1 never paused\n"
+    write_file("warnings.csv", header + row("ann"))
+    write_file("mbox", each(delivery, ""))
+    expect run_command(command).stdout.starts_with("ann: resumed after 5 s")
+  })
+}
+
 test "the clock stays paused until the relay accepts the notice" with scenarios {
   with_files([row("ann")], [], () => {
     set_peer("smtp", each(:down, :drop, :stall, :status(451), :status(550)))
