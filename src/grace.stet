@@ -54,13 +54,17 @@ pub spec fn Grace.is_told_by(self, second: Int) -> Bool {
   any each_notice in @notices { each_notice.tells_by(second) }
 }
 
-pub spec fn Grace.pauses_by_first_warning(self) -> Bool {
-  every sent in @notices { sent.kind is not :warning or @paused_from <= sent.sent_at }
+// Whether the pause begins with the first warning, on the list or not, or at an earlier deadline.
+pub spec fn Grace.pauses_from_first_warning(self) -> Bool {
+  @paused_from <= @deadline
+    and (every sent in @notices { sent.kind is :fallback or @paused_from <= sent.sent_at })
+    and (@paused_from == @deadline
+      or any sent in @notices { sent.kind is not :fallback and @paused_from == sent.sent_at })
 }
 
 // Whether the user had a notice in every second that the clock has run since the first warning.
 pub spec fn Grace.is_up_to_date(self, now: Instant) -> Bool {
-  @pauses_by_first_warning()
+  @pauses_from_first_warning()
     and every second in (@paused_from + @paused_seconds)..now { @is_told_by(second) }
 }
 
@@ -82,13 +86,8 @@ pub fn Grace.update_clock(edit self, now: Instant) {
   // The pause lasts exactly until the user was told, unless an earlier run gave them more.
   claim @paused_seconds == max(old @paused_seconds, (@told_at() else now) - @paused_from)
 
-  // It begins with the first warning, or else where it began before.
-  claim @paused_from <= old @paused_from
-  claim @paused_from == old @paused_from
-    or any sent in @notices { sent.kind is :warning and @paused_from == sent.sent_at }
-
   // Nobody's deadline passes before they've been told of it.
-  claim if old @paused_from <= @deadline and @new_deadline() < now { @is_told_by(@new_deadline()) }
+  claim if @new_deadline() < now { @is_told_by(@new_deadline()) }
 
   for sent in @notices {
     if sent.kind is :warning { @paused_from = min(@paused_from, sent.sent_at) }

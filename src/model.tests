@@ -9,7 +9,7 @@ table Period | user: Str | day: Int {
   bob_home   | "bob"     | 11
 }
 
-// Ann's first warning and Bob's were one mail.
+// Ann's first warning and Bob's were one mail. `sent_at` is what the list says at first.
 table Row    | period: Period | id: Str        | sent_at: Int {
   first      | :ann_home      | "w1@warn.test" | 0
   reminder   | :ann_home      | "w2@warn.test" | 10
@@ -18,6 +18,7 @@ table Row    | period: Period | id: Str        | sent_at: Int {
 }
 
 type Listing = unconfirmed | accepted | left_out
+type Minute = Int where 0 <= it <= 59
 type Domain = home | other
 type Relay = accepts | refuses | never_answers
 
@@ -31,6 +32,7 @@ table Age  | minutes: Int {
 
 type Change =
   | relist(Row, Listing)
+  | correct_sent_at(Row, Minute)
   | set_fallback(Period, Domain?)
   | report_on_warning(Row, News, Age)
   | report_on_notice(u8, News, Age)
@@ -41,7 +43,7 @@ data Round { changes: Changes, relay: Relay }
 type Rounds = List<Round> where it.size <= 6
 
 data Letter { id: Text, address: Text, news: News, dated: Int }
-data Heard { letter: Letter, at: Int }
+data Heard { letter: Letter, read_at: Int }
 
 data Mail {
   period: Period,
@@ -56,6 +58,7 @@ data Mail {
 data Model {
   now: Int = 60,
   listings: List<Listing> = List.filled(Row.all.size, Listing.unconfirmed),
+  sent_times: List<Int> = Row.all.map(row => row.sent_at),
   domains: List<Domain?> = [:home, :other, :home],
   mailbox: List<Letter> = [],
   notices: List<(Text, Text)> = [],  // the id and address of each that reached the relay
@@ -75,17 +78,24 @@ fn Row.address(self) -> Text { "{@period.user}@work.test" }
 
 fn Mail.has(self, news: News) -> Bool { @heard.any(one => one.letter.news == news) }
 
+fn Mail.times_of(self, news: News) -> List<Int> {
+  @heard
+    .filter(one => one.letter.news == news)
+    .map(one => one.letter.dated.clamp(@sent_at, one.read_at))
+}
+
 fn Mail.tells_by(self, minute: Int) -> Bool {
   if @has(:failed) { return false }
-  last_delay = @heard.filter(one => one.letter.news is :delayed).map(one => one.at).max()
+  last_delay = @times_of(:delayed).max()
   (@accepted_at is some(at) and at <= minute and last_delay is none)
-    or @heard.any(one => one.letter.news is :delivered and one.at <= minute)
-    or @heard.any(one => one.letter.news is :relayed and (last_delay else -1) < one.at <= minute)
+    or @times_of(:delivered).any(at => at <= minute)
+    or @times_of(:relayed).any(at => (last_delay else -1) < at <= minute)
 }
 
 fn Model.apply(edit self, change: Change) {
   match change {
     :relist(row, listing) => @listings[Int(row)] = listing
+    :correct_sent_at(row, minute) => @sent_times[Int(row)] = minute
     :set_fallback(period, domain) => @domains[Int(period)] = domain
     :report_on_warning(row, news, age) => @receive(row.id, row.address(), news, age)
     :report_on_notice(number, news, age) => if not @notices.is_empty() {
@@ -126,7 +136,7 @@ fn Model.write_files(self) {
   rows = @rows().map(row => {
     [
       "{row.period.user},{row.address()},{@fallback(row.period) else ""},<{row.id}>",
-      "2027-01-04T{time_of_day(row.sent_at)}Z,{row.period.deadline(0)}",
+      "2027-01-04T{time_of_day(@sent_times[Int(row)])}Z,{row.period.deadline(0)}",
       if @listings[Int(row)] is :accepted { "yes\n" } else { "no\n" },
     ].join(",")
   })
@@ -141,20 +151,16 @@ fn Model.write_files(self) {
 
 fn Model.read_list(edit self) {
   for row in @rows() {
+    sent_at = @sent_times[Int(row)]
     if not @mails.any(mail => mail.row == row) {
-      @mails.push(Mail {
-        period: row.period,
-        row,
-        id: row.id,
-        address: row.address(),
-        sent_at: row.sent_at,
-      })
+      @mails.push(Mail { period: row.period, row, id: row.id, address: row.address(), sent_at })
     }
 
     is_accepted = @listings[Int(row)] is :accepted
     for edit mail in @mails {
       if mail.row == row {
-        mail.accepted_at = if is_accepted { row.sent_at } else { none }
+        mail.sent_at = sent_at
+        mail.accepted_at = if is_accepted { sent_at } else { none }
       }
     }
   }
@@ -166,7 +172,7 @@ fn Model.read_mailbox(edit self) -> Int {
     for edit mail in @mails {
       is_new = not mail.heard.any(one => one.letter == letter)
       if mail.id == letter.id and mail.address == letter.address and is_new {
-        mail.heard.push(Heard { letter, at: letter.dated.clamp(mail.sent_at, @now) })
+        mail.heard.push(Heard { letter, read_at: @now })
       }
     }
   }
@@ -276,6 +282,21 @@ fn compare(rounds: [Round]) {
 
 test "several runs agree with a plain model" (rounds: Rounds) with scenarios { compare(rounds) }
 
+test "a corrected time agrees with the model, whatever was heard before" with scenarios {
+  (wrong, right) = (each(0, 30, 59), each(0, 30, 59))
+  compare([
+    Round {
+      changes: [
+        :relist(:bobs, each(:accepted, :unconfirmed)),
+        :correct_sent_at(:bobs, wrong),
+        :report_on_warning(:bobs, each(News.all), :old),
+      ],
+      relay: :refuses,
+    },
+    Round { changes: [:correct_sent_at(:bobs, right)], relay: :accepts },
+  ])
+}
+
 // Generated runs are mostly short, so this one takes every kind of step.
 test "a long history agrees with the model" with scenarios {
   compare([
@@ -302,7 +323,11 @@ test "a long history agrees with the model" with scenarios {
       relay: :accepts,
     },
     Round {
-      changes: [:relist(:bobs, :accepted), :set_fallback(:ann_home, :other)],
+      changes: [
+        :relist(:bobs, :accepted),
+        :set_fallback(:ann_home, :other),
+        :correct_sent_at(:first, 5),
+      ],
       relay: :accepts,
     },
   ])

@@ -185,7 +185,7 @@ fn send_notice(edit session: mail.Session, edit period: Grace, message: smtp.Mai
   }
 
   claim period.user == old period.user and period.deadline == old period.deadline
-  claim if (old period).pauses_by_first_warning() { period.paused_from == old period.paused_from }
+  claim if (old period).pauses_from_first_warning() { period.paused_from == old period.paused_from }
 
   // The pause of a user who had no other notice ends at that time.
   claim if result is none and (old period).told_at() is none {

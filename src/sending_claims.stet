@@ -83,7 +83,7 @@ pub proof fn warnings_stay_covered(earlier: Ledger, listed: [Warning], now: Inst
 
 proof fn waiting_changes_nothing(period: Grace, earlier: Grace, now: Instant) {
   require is_waiting(period, earlier), earlier.told_at() is none, earlier.is_up_to_date(now)
-  claim period.told_at() is none and period.pauses_by_first_warning()
+  claim period.told_at() is none and period.pauses_from_first_warning()
 }
 
 // Whether each of these users who's due has either one notice in the queue or no usable address.
