@@ -24,8 +24,9 @@
 - Warnings with the same user and deadline are one grace period, and any one of them can tell the
   user. Its fallback address is the last one in its rows.
 - If the first warning was sent after the deadline, the pause begins at the deadline.
-- A pause that a run has saved stands, even if a later report shows an earlier delivery. Undoing one
-  that came from a mistake in the list takes an edit to the ledger, whose times are Unix seconds.
+- A corrected `sent_at` counts as if it had always been right. But a pause that a run has saved
+  stands, even if a correction or a later report would shorten it. To undo one, lower
+  `paused_seconds` in the ledger, and delete any warning there that was never sent.
 - One bad row refuses the whole list. So does a `sent_at` in the future, two rows that disagree about
   one warning, or a known warning with a new deadline. A bad fallback address only affects its user.
 - A warning that's taken off the list stops counting. A grace period with none left is neither

@@ -89,8 +89,10 @@ pub fn Grace.update_clock(edit self, now: Instant) {
   // Nobody's deadline passes before they've been told of it.
   claim if @new_deadline() < now { @is_told_by(@new_deadline()) }
 
+  // The list may have corrected a warning's time since the last run.
+  @paused_from = @deadline
   for sent in @notices {
-    if sent.kind is :warning { @paused_from = min(@paused_from, sent.sent_at) }
+    if sent.kind is not :fallback { @paused_from = min(@paused_from, sent.sent_at) }
   }
 
   @paused_seconds = max(@paused_seconds, (@told_at() else now) - @paused_from)

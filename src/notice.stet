@@ -12,7 +12,7 @@ pub data Report {
   dated: Instant?,  // the time that the report gives, by a clock that may be wrong
 }
 
-// A report on a notice, with the time from which we count it.
+// A report on a notice, at its own date or when it was first read, whichever is earlier.
 pub data Event { report: Report, at: Instant }
 
 // A `withdrawn` notice is a warning that has been taken off the list. It no longer counts, but its
@@ -50,14 +50,17 @@ pub spec fn Notice.tells_by(self, second: Int) -> Bool {
   was_accepted = @accepted_at is some(at)
     and at <= second
     and every event in @events { event.report.outcome is not :delayed }
-  was_accepted or any event in @events { event.at <= second and is_confirmation(event, @events) }
+  was_accepted or any event in @events {
+    @sent_at <= second and event.at <= second and @is_confirmation(event)
+  }
 }
 
-spec fn is_confirmation(event: Event, events: [Event]) -> Bool {
+// Reports that are dated no later than the sending all count as coming at that time.
+spec fn Notice.is_confirmation(self, event: Event) -> Bool {
   match event.report.outcome {
     :delivered => true
-    :relayed => every other in events {
-      if other.report.outcome is :delayed { other.at < event.at }
+    :relayed => every other in @events {
+      if other.report.outcome is :delayed { other.at < event.at and @sent_at < event.at }
     }
     :delayed | :failed => false
   }
@@ -76,16 +79,23 @@ pub fn Notice.told_at(self) -> Instant? {
   claim if any event in @events { event.report.outcome is :failed } { result is none }
 
   if @kind is :withdrawn or @has(:failed) { return none }
-  confirmed_at = @events.filter(event => @is_confirmed_by(event)).map(event => event.at).min()
+  confirmed_at =
+    @events.filter(event => @is_confirmed_by(event)).map(event => @time_of(event)).min()
   if @has(:delayed) { confirmed_at } else { earlier(@accepted_at, confirmed_at) }
 }
 
+// Another server's clock may be slow, but nothing happened to a mail before it was sent. This isn't
+// saved, since the list may yet correct the time of sending.
+pub fn Notice.time_of(self, event: Event) -> Instant { max(@sent_at, event.at) }
+
 fn Notice.is_confirmed_by(self, event: Event) -> Bool {
-  claim result == is_confirmation(event, @events)
+  claim result == @is_confirmation(event)
 
   match event.report.outcome {
     :delivered => true
-    :relayed => not @events.any(other => other.report.outcome is :delayed and other.at >= event.at)
+    :relayed => not @events.any(other => {
+      other.report.outcome is :delayed and @time_of(other) >= @time_of(event)
+    })
     :delayed | :failed => false
   }
 }
@@ -112,17 +122,12 @@ pub spec fn Notice.is_with_report(self, earlier: Notice, report: Report, now: In
     and @events.size == earlier.events.size + 1
     and @events[..earlier.events.size] == earlier.events
     and @events[earlier.events.size].report == report
-    and @events[earlier.events.size].at == counts_from(report, earlier.sent_at, now)
+    and @events[earlier.events.size].at == believed_date(report, now)
 }
 
-// A report's own date is believed if it's possible. No report counts from before the sending.
-spec fn counts_from(report: Report, sent_at: Instant, now: Instant) -> Int {
-  if now < sent_at { return sent_at }
-  match report.dated {
-    some(dated) if dated < sent_at => sent_at
-    some(dated) if dated <= now => dated
-    else => now
-  }
+// A report's own date is believed unless it's in the future.
+spec fn believed_date(report: Report, now: Instant) -> Int {
+  if report.dated is some(dated) and dated <= now { dated } else { now }
 }
 
 // Adds a report, unless an earlier run has already read it.
@@ -139,7 +144,6 @@ pub fn Notice.add_report(edit self, report: Report, now: Instant) {
 
   if @events.any(event => event.report == report) { return }
 
-  // Another server's clock may be wrong, but the event came after the sending and before now.
-  at = max(@sent_at, min(report.dated else now, now))
-  @events.push(Event { report, at })
+  // Another server's clock may be fast, but the event has happened by now.
+  @events.push(Event { report, at: min(report.dated else now, now) })
 }

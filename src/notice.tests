@@ -50,6 +50,7 @@ test "a withdrawn warning doesn't count" {
 
 test "a report dated before the sending counts from the sending" {
   expect reported([(:delivered, 50)]).told_at() == 100
+  expect reported([(:delayed, 40), (:relayed, 50)]).told_at() is none
 }
 
 test "a report with no date, or one in the future, counts from when it was first read" {

@@ -68,7 +68,8 @@ fn describe_fate(sent: Notice) -> Text {
     return if delay is some(detail) { "is delayed{detail}" } else { "has no confirmation" }
   }
 
-  is_delivery = sent.events.any(event => event.report.outcome is :delivered and event.at == at)
+  is_delivery =
+    sent.events.any(event => event.report.outcome is :delivered and sent.time_of(event) == at)
   ending = "{if is_delivery { "delivered" } else { "accepted" }} at {instant.format(at)}"
   if delay is none { "was {ending}" } else { "was delayed, and then {ending}" }
 }
