@@ -11,6 +11,12 @@ fn report(fields: Str, last_part: Str = returned, headers: Str = "") -> Text {
     + "--b\n{last_part}\n--b--\n"
 }
 
+fn wrap(parts: [Text]) -> Text {
+  "Content-Type: multipart/mixed; boundary=outer\n\n"
+    + parts.map(part => "--outer\n{part}").join("")
+    + "--outer--\n"
+}
+
 fn only_status(message: Str) -> Status {
   reading = read_message(message)
   expect reading.statuses.size == 1 and reading.problem is none
@@ -121,10 +127,25 @@ test "an international address's escapes are undone" {
 }
 
 test "a report is found inside a wrapper, but not inside an attached message" {
-  wrapper = "Content-Type: multipart/mixed; boundary=outer\n\n--outer\n"
-  expect only_status("{wrapper}{report(failure)}--outer--\n").message_id == "w@x"
-  expect read_message("{wrapper}Content-Type: message/rfc822\n\n{report(failure)}--outer--\n")
-    == Reading {}
+  expect only_status(wrap([report(failure)])).message_id == "w@x"
+  expect read_message(wrap(["Content-Type: message/rfc822\n\n{report(failure)}"])) == Reading {}
+}
+
+test "each of the reports in a wrapper is read" {
+  second = report(failure.replace("ann@", "bob@"), returned.replace("w@", "w2@"))
+  reading = read_message(wrap([report(failure), second]))
+  expect reading.statuses.map(status => (status.message_id else "", status.recipients[0]))
+    == [("w@x", "ann@x"), ("w2@x", "bob@x")]
+}
+
+test "a recipient that follows a stray line isn't dropped in silence" {
+  bob = failure.replace("ann@", "bob@")
+  unindented = "Diagnostic-Code: smtp; 550-No such\n550 user\n"
+  fields = each(
+    "{failure}Diagnostic-Code: smtp; 550 No such\n \n user\n{bob}",
+    "{failure}{unindented}{bob}{unindented}",
+  )
+  expect read_message(report(fields)).problem == :bad_recipient
 }
 
 test "a bounce in prose is a problem, and other mail is nothing" {
