@@ -166,3 +166,53 @@ test "a damaged bounce never reads as a delivery" (position: u16, new_byte: u8?)
   if new_byte is some(byte) { damaged[index] = byte } else { damaged.truncate(index) }
   expect read_message(damaged).statuses.all(status => status.report.outcome is :failed)
 }
+
+// What may come before a line of a delivery status, in a report from a careless server.
+table Slip      | text: Str {
+  nothing       | ""
+  indent        | " "
+  blank_line    | "\n"
+  line_of_space | " \n"
+  stray_line    | "550 more words\n"
+  wrapped_line  | " more words\n"
+  new_part      | "--b\nContent-Type: message/delivery-status\n\n"
+}
+
+data Recipient { before_fields: [Slip; 3], has_blank_line: Bool }
+data Bounce { first: Recipient, others: List<Recipient>, is_nested: Bool }
+
+// Returns a message with these bounces, and the mail and the address that each recipient names.
+fn bounce_message(bounces: [Bounce], has_slips: Bool) -> (Text, List<(Text, Text)>) {
+  var parts = List<Text>(), named = List<(Text, Text)>()
+  for number, one in bounces {
+    var fields = ""
+    for recipient in [one.first] + one.others {
+      to = "user{named.size}@x"
+      named.push(("w{number}@x", to))
+      for at, line in failure.replace("ann@x", to).lines() {
+        fields.add("{if has_slips { recipient.before_fields[at].text } else { "" }}{line}\n")
+      }
+
+      if recipient.has_blank_line or not has_slips { fields.add("\n") }
+    }
+
+    part = report(fields, returned.replace("w@", "w{number}@"))
+    parts.push(if one.is_nested { wrap([part]).replace("outer", "inner") } else { part })
+  }
+
+  (wrap(parts), named)
+}
+
+test "every recipient in a message is read, or else there's a problem" (bounces: List<Bounce>) {
+  has_slips = each(false, true)
+  (message, named) = bounce_message(bounces, has_slips)
+  reading = read_message(message)
+  found = reading.statuses.map(status => (Text(status.message_id else ""), status.recipients[0]))
+  if has_slips {
+    // A spoiled address names nobody, so it's listed as unpaired.
+    expect reading.problem is not none or found.size == named.size
+    expect found.all(((id, to)) => named.has((id, to)) or not named.any(one => one.1 == to))
+  } else {
+    expect reading.problem is none and found == named
+  }
+}
