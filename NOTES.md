@@ -41,8 +41,9 @@
   a 4.x.x status, and `expanded` counts as `relayed`.
 - A report is dated by its Last-Attempt-Date or else its Date, but no earlier than the mail was sent
   and no later than the run that first read it, which also dates one that has neither.
-- A bounce with no readable status fields is listed as unreadable and changes no clock. Other mail
-  is ignored. Neither these nor unpaired reports affect the exit code.
+- Every report in a message is read, except in an attached message. A bounce or a recipient with no
+  readable status fields is listed as unreadable and changes no clock. Other mail is ignored.
+  Neither these nor unpaired reports affect the exit code.
 - A paused user gets one try for each run. An address that has bounced in this grace period isn't
   tried again, but one that the relay refused, or whose notice is delayed, is.
 - If the relay itself can't be used, the rest of that run's notices wait for the next run.

@@ -27,32 +27,40 @@ const returned_types: List<Text> = [
   "message/global-headers",
 ]
 
+// What a message's own header says, for the reports in it that don't.
+data Cover { in_reply_to: Text?, date: Instant? }
+
 pub fn read_message(bytes: [u8]) -> Reading {
   // The returned mail is often cut short, so we read whatever parts there are.
   (message, _) = mime.parse(bytes, mime.Limits {})
-  read_report(message, message.headers) else Reading {
-    problem: if looks_like_report(message.headers) { :no_status_part } else { none },
+  cover = Cover {
+    in_reply_to: message_id(message.headers, "in-reply-to"),
+    date: date(message.headers, "date"),
   }
+
+  var reading = Reading {}
+  reading.add_reports(message, cover)
+  if reading == Reading {} and looks_like_report(message.headers) {
+    reading.problem = :no_status_part
+  }
+
+  reading
 }
 
 // This never looks inside an attached message, since a report in there is about some other mail.
-fn read_report(part: mime.Part, top: mime.Headers) -> Reading? {
-  if not part.is_multipart { return none }
-  if part.parts.first_where(child => status_types.has(child.headers.content_type()))
-      is some(status) {
-    return read_statuses(
-      status.decoded_body_lossy(),
-      original_message_id(part, top),
-      date(top, "date"),
-    )
+fn Reading.add_reports(edit self, part: mime.Part, cover: Cover) {
+  if not part.is_multipart { return }
+  if part.parts.first_where(is_status_part) is some(status) {
+    id = returned_message_id(part) else cover.in_reply_to
+    @add_statuses(status.decoded_body_lossy().utf8_lossy(), id, cover.date)
   }
 
-  for child in part.parts {
-    if read_report(child, top) is some(reading) { return reading }
-  }
-
-  none
+  // A report has one status part. We can't tell which mail any other is about.
+  if part.parts.count(is_status_part) > 1 { @problem = :bad_recipient }
+  for child in part.parts { @add_reports(child, cover) }
 }
+
+fn is_status_part(part: mime.Part) -> Bool { status_types.has(part.headers.content_type()) }
 
 // Some servers bounce in prose. We can't act on that, but the administrator should hear of it.
 fn looks_like_report(headers: mime.Headers) -> Bool {
@@ -64,15 +72,9 @@ fn looks_like_report(headers: mime.Headers) -> Bool {
     or sender.contains("postmaster@")
 }
 
-// Takes the id from the returned mail, or failing that, from what the report is a reply to.
-fn original_message_id(report: mime.Part, top: mime.Headers) -> Text? {
-  returned = report.parts.first_where(child => returned_types.has(child.headers.content_type()))
-  if returned is some(part)
-      and message_id(mime.Headers.parse(part.decoded_body_lossy()), "message-id") is some(id) {
-    return id
-  }
-
-  message_id(top, "in-reply-to")
+fn returned_message_id(report: mime.Part) -> Text? {
+  returned = try report.parts.first_where(child => returned_types.has(child.headers.content_type()))
+  message_id(mime.Headers.parse(returned.decoded_body_lossy()), "message-id")
 }
 
 fn message_id(headers: mime.Headers, name: Str) -> Text? {
@@ -80,23 +82,28 @@ fn message_id(headers: mime.Headers, name: Str) -> Text? {
   mime.parse_message_ids(value).first() else value
 }
 
-fn read_statuses(body: [u8], id: Text?, sent: Instant?) -> Reading {
-  groups = field_groups(body.utf8_lossy())
+fn Reading.add_statuses(edit self, body: Str, id: Text?, sent: Instant?) {
+  groups = field_groups(body)
   envelope_id = groups.filter_map(group => field(group, "original-envelope-id")).first()
 
-  var reading = Reading {}
+  var added = 0
   for group in groups {
     recipients = ["original-recipient", "final-recipient"].filter_map(name => address(group, name))
     if recipients.is_empty() and group.get("action") is none { continue }
     if not recipients.is_empty() and read_recipient(group, sent) is some(report) {
-      reading.statuses.push(Status { message_id: id, envelope_id, recipients, report })
+      @statuses.push(Status { message_id: id, envelope_id, recipients, report })
+      added += 1
     } else {
-      reading.problem = :bad_recipient
+      @problem = :bad_recipient
     }
   }
 
-  if reading.statuses.is_empty() { reading.problem = :bad_recipient }
-  reading
+  // A stray line can end a group's fields early, and hide the recipient that follows it.
+  if added == 0 or added < body.lines().count(names_recipient) { @problem = :bad_recipient }
+}
+
+fn names_recipient(line: Str) -> Bool {
+  line.cut(':').0.trim().equals_no_case_ascii("final-recipient")
 }
 
 // A blank line separates the fields about the whole mail from those about each recipient.
