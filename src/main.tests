@@ -280,6 +280,18 @@ test "a notice's bounce is paired however the address was spelled on the way" wi
   })
 }
 
+test "a warning's bounce is paired if the list copies its header's fields" with scenarios {
+  address = each("ann@work.test", "<ann@work.test>", "Ann <ann@work.test>", `"a..b"@work.test`)
+  id = each("<ann@warn.test>", "< ann@warn.test >", "<ann@warn.test> (added by postmaster@x)")
+  listed = row("ann", "yes")
+    .replace("ann@work.test", "\"{address.replace(`"`, `""`)}\"")
+    .replace("<ann@warn.test>", id)
+  bounce = report("ann@warn.test", address, "failed", "5.1.1", "09:20:00")
+  with_files([listed], [bounce], () => {
+    expect run_command(command).stdout.starts_with("ann: resumed after 3600 s")
+  })
+}
+
 test "a notice that's delayed doesn't count, so another is sent" with scenarios {
   with_files([row("ann")], [], () => {
     _ = run_command(command)

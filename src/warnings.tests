@@ -49,6 +49,13 @@ test "a bad list is refused with its line" {
   expect problem_with("{header}\nann,ann@x").starts_with("2: ")
 }
 
+test "a row has to name one address and one mail" {
+  address = each(`"ann@x, bob@x"`, "<ann@x", "<>", "(nobody)")
+  expect problem_with("{header}\nann,{address},,w@x,{times}") == "2: address has to be one address"
+  expect problem_with("{header}\nann,ann@x,,<w@x> <v@x>,{times}")
+    == "2: message_id has to be one id"
+}
+
 test "two spellings of one address don't make two warnings" {
   other = each("Ann@bücher.test", "ann@xn--bcher-kva.test")
   expect problem_with("{header}\nann,ann@bücher.test,,w@x,{times}\nann,{other},,w@x,{times}")
