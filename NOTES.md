@@ -29,6 +29,8 @@
   `paused_seconds` in the ledger, and delete any warning there that was never sent.
 - One bad row refuses the whole list. So does a `sent_at` in the future, two rows that disagree about
   one warning, or a known warning with a new deadline. A bad fallback address only affects its user.
+- `address` and `message_id` may be written as in a mail's header, as in `Ann <ann@example.edu>`, but
+  each has to hold just one. `fallback` has to be a bare address.
 - A warning that's taken off the list stops counting. A grace period with none left is neither
   mailed nor printed. Both stay in the ledger, and their reports are still paired.
 - Fractions of a second are dropped, and times are printed in UTC.

@@ -1,5 +1,6 @@
 // Reads the list of warnings that were sent, which is a CSV file.
 import csv
+import extra/mime
 import ./addresses
 import ./instant { Instant }
 
@@ -53,14 +54,11 @@ fn read_warning(row: csv.Reader, now: Instant) -> Warning {
   sent_at = time_cell(row, "sent_at")
   if sent_at > now { fail invalid(row, "sent_at is in the future") }
 
-  message_id = required_cell(row, "message_id").trim_prefix("<").trim_suffix(">")
-  if message_id.is_empty() { fail invalid(row, "message_id is empty") }
-
   Warning {
     user: required_cell(row, "user"),
-    address: required_cell(row, "address"),
+    address: address_cell(row),
     fallback: cell(row, "fallback"),
-    message_id,
+    message_id: message_id_cell(row),
     envelope_id: cell(row, "envelope_id"),
     sent_at,
     deadline: time_cell(row, "deadline"),
@@ -76,6 +74,23 @@ fn cell(row: csv.Reader, column: Str) -> Str? {
 
 fn required_cell(row: csv.Reader, column: Str) -> Str {
   cell(row, column) else fail invalid(row, "{column} is empty")
+}
+
+// The address and the id are read as a report's are, or the two would never match.
+fn address_cell(row: csv.Reader) -> Text {
+  written = required_cell(row, "address")
+  mailboxes = mime.parse_mailboxes_strict(written) catch _ { [] }
+  if mailboxes is [only] and not only.address.is_empty() { return only.address }
+  fail invalid(row, "address has to be one address")
+}
+
+fn message_id_cell(row: csv.Reader) -> Text {
+  written = required_cell(row, "message_id")
+  ids = mime.parse_message_ids(written)
+  if ids.size > 1 { fail invalid(row, "message_id has to be one id") }
+  id = ids.first() else written.trim_prefix("<").trim_suffix(">")
+  if id.is_empty() { fail invalid(row, "message_id is empty") }
+  id
 }
 
 fn time_cell(row: csv.Reader, column: Str) -> Instant {
