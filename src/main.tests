@@ -337,6 +337,31 @@ test "only a relay on this machine that needs no login is used without TLS" with
   })
 }
 
+// Plays a relay that gives these replies and hangs up, and returns why Ann is still paused.
+fn reason_after(
+  replies: [Text],
+  relay: Str = "localhost",
+  fallback: Str = "ann@home.test",
+) -> Text {
+  write_file("warnings.csv", header + row("ann").replace("ann@home.test", fallback))
+  listen_at("relay", 2525)
+  running = start_command("SMTP={relay}:2525 {command}")
+  for reply in replies { _ = write("relay", "{reply}\r\n", 5s) }
+  close("relay")
+  expect running.wait_for_exit(1m) == 1
+  running.stdout().lines()[3].trim()
+}
+
+test "it says what the relay lacks, and not what it last agreed to" with scenarios {
+  greeting: List<Text> = ["220 ready", "250-relay\r\n250 PIPELINING"]
+  with_files([], [], () => {
+    expect reason_after(greeting, relay: "relay.test")
+      == "no notice was sent, because the relay can't be used: it doesn't offer TLS"
+    expect reason_after(greeting, fallback: "zoë@home.test")
+      == "the relay didn't accept the fallback notice: it doesn't take international addresses"
+  })
+}
+
 test "a relay on another machine is used if it has TLS" with scenarios {
   with_files([row("ann")], [], () => {
     relay = mail_relay_address("smtp").replace("127.0.0.1", "relay.test")
