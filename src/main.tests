@@ -362,6 +362,32 @@ test "it says what the relay lacks, and not what it last agreed to" with scenari
   })
 }
 
+test "wherever the relay stops, the reason is its refusal and never a reply that agreed"
+    with scenarios {
+  agreed: List<Text> = ["220 agreed", "250-agreed\r\n250 agreed", "250 agreed", "250 agreed"]
+  count = each(0..=agreed.size)
+  code = each(none, 451, 550)
+  refusal: List<Text> = if code is some(number) { ["{number}-not\r\n{number} today"] } else { [] }
+  (relay, fallback) = each(
+    ("localhost", "ann@home.test"),
+    ("relay.test", "ann@home.test"),
+    ("localhost", "zoë@home.test"),
+  )
+
+  // A client that needs TLS or SMTPUTF8 gives up after the second reply.
+  gives_up = relay != "localhost" or not fallback.is_ascii()
+  replies = (agreed[..count] + refusal).first_items(if gives_up { 2 } else { agreed.size + 1 })
+  with_files([], [], () => {
+    reason = reason_after(replies, relay, fallback)
+    expect not reason.contains("agreed")
+
+    // After a 5xx to EHLO the client tries HELO, which gets no reply here.
+    if code is some(number) and replies.size > count and (count, number) != (1, 550) {
+      expect reason.ends_with(": {number} not today")
+    }
+  })
+}
+
 test "a relay on another machine is used if it has TLS" with scenarios {
   with_files([row("ann")], [], () => {
     relay = mail_relay_address("smtp").replace("127.0.0.1", "relay.test")
