@@ -356,7 +356,8 @@ test "it says what the relay lacks, and not what it last agreed to" with scenari
   greeting: List<Text> = ["220 ready", "250-relay\r\n250 PIPELINING"]
   with_files([], [], () => {
     expect reason_after(greeting, relay: "relay.test")
-      == "no notice was sent, because the relay can't be used: it doesn't offer TLS"
+      == "no notice was sent, because the relay can't be used: "
+        + "it doesn't offer TLS, or the login that SMTP_LOGIN needs"
     expect reason_after(greeting, fallback: "zoë@home.test")
       == "the relay didn't accept the fallback notice: it doesn't take international addresses"
   })

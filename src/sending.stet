@@ -211,6 +211,17 @@ fn send_notice(edit session: mail.Session, edit period: Grace, message: smtp.Mai
 
 fn explain(receipt: mail.Receipt) -> Text {
   if receipt.connect_error is some(reason) { return "{reason}" }
+
+  // The relay's greeting was fine, but it left out something that we need.
+  if receipt.stage is :hello and receipt.code == 250 {
+    if receipt.is_server_fault {
+      return "it doesn't offer TLS, or the login that SMTP_LOGIN needs"
+    }
+
+    return "it doesn't take international addresses"
+  }
+
   reply = if receipt.code == 0 { receipt.message } else { "{receipt.code} {receipt.message}" }
-  if reply.is_blank() { "it stopped at the {receipt.stage.name} stage" } else { reply.trim() }
+  if reply.is_blank() { return "it stopped at the {receipt.stage.name} stage" }
+  reply.words().list().join(" ")
 }
