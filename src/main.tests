@@ -209,6 +209,17 @@ test "once the relay has failed, no other notice is tried or recorded" with scen
   })
 }
 
+test "a relay that hangs isn't waited for once for every user" with scenarios {
+  with_files(List.filled_by(20, number => row("user{number}")), [], () => {
+    set_peer("smtp", :stall)
+    started = Clock.now()
+    result = run_command(command)
+    expect Clock.now() - started < 31m
+    expect result.stdout.count("the relay can't be used: it has stopped answering") == 17
+    expect result.exit_code == 1 and recorded_notices().size == 3
+  })
+}
+
 test "a notice that the relay never answered is kept, and a report can confirm it" with scenarios {
   with_files([row("ann")], [], () => {
     set_peer("smtp", :drop)
