@@ -220,6 +220,56 @@ test "a relay that hangs isn't waited for once for every user" with scenarios {
   })
 }
 
+type Treatment = accepts | accepts_slowly | refuses | hangs_up | hangs_early | hangs_late
+type Treatments = List<Treatment> where it.size <= 8
+
+// Plays a relay that takes one notice on this connection.
+fn treat_notice(connection: Str, treatment: Treatment) {
+  _ = write(connection, "220 ready\r\n", 11m)
+  expect write(connection, "250 relay\r\n", 5s)[0].body.starts_with("MAIL FROM")
+  if treatment is :hangs_early { return }
+  for reply in ["250 ok", "250 ok", "354 go on"] { _ = write(connection, "{reply}\r\n", 5s) }
+  if treatment is :hangs_late { return }
+  if treatment is :accepts_slowly { _ = tasks.sleep(6m) }
+  if treatment is not :hangs_up {
+    _ = write(connection, if treatment is :refuses { "550 no\r\n" } else { "250 ok\r\n" }, 5s)
+  }
+
+  close(connection)
+}
+
+fn expect_tries(treatments: [Treatment]) {
+  hangs = treatments.map(one => one is :hangs_early | :hangs_late)
+  var tried = 0
+  while tried < hangs.size and hangs[..tried].last_items(3) != [true, true, true] { tried += 1 }
+
+  with_files(List.filled_by(treatments.size, number => row("user{number}")), [], () => {
+    for number in 0..tried { listen_at("try {number}", 2525) }
+    running = start_command("SMTP=localhost:2525 {command}")
+    for number in 0..tried { treat_notice("try {number}", treatments[number]) }
+    expect running.wait_for_exit(11m) is not none
+    expect running.stdout().count("it has stopped answering") == treatments.size - tried
+    expect running.stdout().count(": resumed")
+      == treatments[..tried].count(one => one is :accepts | :accepts_slowly)
+  })
+}
+
+test "everyone is tried until the relay has hung three times in a row" (treatments: Treatments)
+    with scenarios {
+  expect_tries(treatments)
+}
+
+test "anything but a hang shows that the relay is alive" with scenarios {
+  expect_tries([
+    :hangs_early,
+    :hangs_late,
+    each(Treatment.all),
+    :hangs_late,
+    :hangs_early,
+    :accepts,
+  ])
+}
+
 test "a notice that the relay never answered is kept, and a report can confirm it" with scenarios {
   with_files([row("ann")], [], () => {
     set_peer("smtp", :drop)
