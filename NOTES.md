@@ -48,7 +48,8 @@
   Neither these nor unpaired reports affect the exit code.
 - A paused user gets one try for each run. An address that has bounced in this grace period isn't
   tried again, but one that the relay refused, or whose notice is delayed, is.
-- If the relay itself can't be used, the rest of that run's notices wait for the next run.
+- If the relay itself can't be used, or it hangs for five minutes on each of three notices in a row,
+  the rest of that run's notices wait for the next run.
 - If the relay's answer is lost, or a crash comes within seconds of it, the user stays paused and
   gets a second notice.
 - Runs with the same state folder wait for each other.

@@ -18,6 +18,11 @@ import ./warnings { Warning }
 // forgets that the latest ones were accepted, so their users stay paused and get another.
 const time_between_saves = 5s
 
+// The mail library waits at least this long for a reply, and doesn't blame the relay if none comes.
+// One address may be the cause, so we only give up on the relay after several hangs in a row.
+const hang_time = mail.Options {}.command_timeout
+const max_hangs = 3
+
 // Why a user is still paused.
 pub type Obstacle =
   | unusable(fallback.Unusable)
@@ -110,7 +115,7 @@ pub fn notify_paused(
   state.save(folder, book)
 
   var session = mail.new_session(relay, mail.Options {}), saved_at = Clock.monotonic()
-  var fault: Obstacle? = none
+  var fault: Obstacle? = none, hangs = 0
   for done, outgoing in queue {
     invariant only_adds_notices(book, old book)
     invariant last state.save(_, saved) returned _
@@ -135,7 +140,16 @@ pub fn notify_paused(
     prove is_queued(queue[done], book, old book) and ends_with_record_of(period, outgoing.message)
 
     // Once the relay itself has failed, we don't wait for it again for every other user.
-    if (fault else send_notice(edit session, edit period, outgoing.message)) is some(obstacle) {
+    started = Clock.monotonic()
+    outcome = fault else send_notice(edit session, edit period, outgoing.message)
+    hangs = if outcome is not none and Clock.monotonic() - started >= hang_time {
+      hangs + 1
+    } else {
+      0
+    }
+
+    if hangs == max_hangs { fault = :relay_fault("it has stopped answering") }
+    if outcome is some(obstacle) {
       if obstacle is :relay_fault(_) { fault = obstacle }
       if obstacle is not :no_answer { _ = period.notices.pop() }  // It was certainly never sent.
       obstacles[outgoing.index] = obstacle
