@@ -83,10 +83,11 @@ pub fn notify_paused(
       and any period in saved.graces { ends_with_record_of(period, message) }
   }
 
-  // A notice only goes to the fallback address of a user who's paused.
+  // A notice only goes to a user who's paused, at their own fallback address and not another's.
   claim before mail.Session.send(_, message) {
-    any entry in listed {
+    last state.save(_, saved) returned _ and any entry in listed {
       is_due(entry.index, listed, old book)
+        and ends_with_record_of(saved.graces[entry.index], message)
         and entry.fallback is some(address)
         and fallback.is_only_to(message, address)
     }
