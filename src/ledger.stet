@@ -1,5 +1,5 @@
 // Every grace period that has been listed, with its notices and their reports. It's saved between
-// runs, so that neither a rotated mailbox nor a shorter list loses anything.
+// runs, so that neither a rotated mailbox nor a shorter list loses a pause or a report.
 part ledger_claims
 
 import json { Json }

@@ -143,12 +143,8 @@ pub fn notify_paused(
     // Once the relay itself has failed, we don't wait for it again for every other user.
     started = Clock.monotonic()
     outcome = fault else send_notice(edit session, edit period, outgoing.message)
-    hangs = if outcome is not none and Clock.monotonic() - started >= hang_time {
-      hangs + 1
-    } else {
-      0
-    }
-
+    has_hung = outcome is not none and Clock.monotonic() - started >= hang_time
+    hangs = if has_hung { hangs + 1 } else { 0 }
     if hangs == max_hangs { fault = :relay_fault("it has stopped answering") }
     if outcome is some(obstacle) {
       if obstacle is :relay_fault(_) { fault = obstacle }
