@@ -11,6 +11,21 @@
    never told, so the pause carries on as if it had never ended.
 4. **Where does the clock live?** The spec names no quota system, so the command keeps the clocks
    in a ledger of its own and prints the new deadlines, for the administrator to apply.
+5. **Should a warning that's taken off the list still count?** We say no, even if it was delivered,
+   but the pause still begins with it. So a list with only the latest reminders gives users the time
+   between the two. Counting it would suit such a list, but then a wrong row couldn't be taken back.
+6. **Is a reminder that gives the new deadline the same grace period?** We treat it as another one,
+   so its delivery doesn't end the first one's pause. Joining them would take a column that names
+   the grace period.
+7. **Should a bounce that we can't use pause anyone?** We say no, so an `accepted` warning or a
+   fallback notice still counts, and the exit code may be 0. A bounce in prose, or one that only
+   names the address that mail was forwarded to, is listed. One that's forwarded as an attachment
+   isn't even listed. Pairing by the Message-ID alone, where a mail had one recipient, would catch
+   more of them, but would take a bounced archive copy for the user's own.
+8. **Can reports be trusted?** We believe any that names a mail and its recipient. So a user can
+   stay paused by forging bounces of the mail that they got, and whoever can read the ledger, which
+   has the usual file permissions, can forge anyone's. Their dates are believed too: a `relayed`
+   report with no usable date, or a future one, outranks a delay that's dated before the run.
 
 ## Rules that must always hold
 1. My grace clock never runs while I have no delivered or accepted notice.
@@ -22,7 +37,7 @@
 
 ## Other rules
 - Warnings with the same user and deadline are one grace period, and any one of them can tell the
-  user. Its fallback address is the last one in its rows.
+  user. Its fallback address is the last one in its rows, not counting a row that repeats another.
 - If the first warning was sent after the deadline, the pause begins at the deadline.
 - A corrected `sent_at` counts as if it had always been right. But a pause that a run has saved
   stands, even if a correction or a later report would shorten it. To undo one, lower
@@ -31,8 +46,9 @@
   one warning, or a known warning with a new deadline. A bad fallback address only affects its user.
 - `address` and `message_id` may be written as in a mail's header, as in `Ann <ann@example.edu>`, but
   each has to hold just one. `fallback` has to be a bare address.
-- A warning that's taken off the list stops counting. A grace period with none left is neither
-  mailed nor printed. Both stay in the ledger, and their reports are still paired.
+- A warning that's taken off the list stops counting as a notice, but a pause still begins with it.
+  A grace period with none left is neither mailed nor printed, even if it's paused. Both stay in the
+  ledger, and their reports are still paired.
 - Fractions of a second are dropped, and times are printed in UTC.
 - A report is paired by its Message-ID and recipient. The id is the returned mail's, or else the
   report's In-Reply-To. If it has neither, an envelope id will do, unless two mails to that recipient
