@@ -24,6 +24,8 @@ pub spec fn Ledger.keeps(self, earlier: Ledger) -> Bool {
 
 // Whether this warning counts in a grace period whose clock is up to date.
 pub spec fn Ledger.covers(self, warning: Warning, now: Instant) -> Bool {
+  opaque
+
   any period in @graces { has_warning(period, warning) and period.is_up_to_date(now) }
 }
 
